@@ -1,9 +1,25 @@
 // The C side of legacy.stet.
 // files: legacy
-// cc: -Ilegacy legacy/expand.c
+// cc: -Ilegacy legacy/pack.c legacy/expand.c
 #include <stdlib.h>
+#include <string.h>
 #include "ircode.h"
 #include "stet.h"
+
+static StetOutcome legacy_add_button(Bytes file, U32Slice pulses, uint8_t percent, StetOutcome ok(Bytes result)) {
+  // There's room for any record, so that a file can be measured even if no controller could hold it.
+  size_t size = file.size;
+  size_t capacity = size + 1 + IR_HEADER_BYTES + IR_MAX_LENGTHS * IR_LENGTH_BYTES + pulses.size;
+  uint8_t *longer = stet_allocate(capacity);
+  if (size > 0) memcpy(longer, file.data, size);
+
+  switch (ir_add_button(longer, &size, capacity, pulses.data, pulses.size, percent)) {
+    case IR_OK: return ok((Bytes){longer, size});
+    case IR_TOO_MANY_LENGTHS: return fail_with_PackError(PackError_too_many_lengths);
+    case IR_NO_ROOM: return fail_with_PackError(PackError_no_room);
+    default: abort();
+  }
+}
 
 // Stands in for the controller's LED.
 static void record_pulse(void *pulses, int is_on, uint32_t micros) {

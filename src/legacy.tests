@@ -42,3 +42,42 @@ test "a changed byte never crashes the expander" (position: u8, new_byte: u8) {
     _ = Legacy.expand(file, u8(button), 1) catch _ { [] }
   }
 }
+
+test "the packer writes the documented format" {
+  var file = Legacy.add_button([], [560, 1690, 580], 10)
+  file = Legacy.add_button(file, [9000, 96_000, 560, 95_000, 570, 97_000, 550], 10)
+  file = Legacy.add_button(file, [600, 25_000, 610], 10)
+  expect file == three_buttons
+}
+
+test "the packer only finds a repeat that's one frame long" {
+  file = Legacy.add_button([], [500, 9000, 1500, 9000, 500, 9000, 1500], 10)
+  expect Legacy.expand(file, 0, 3) == [500, -9000, 1500, -9000, 500, -9000, 1500]
+}
+
+test "the packer refuses a seventeenth length" {
+  pulses = List.filled_by(17, i => u32(100 + i))
+  expect Legacy.add_button([], pulses[..16], 0).size == 62
+  expect Legacy.add_button([], pulses, 0) fails :too_many_lengths
+}
+
+test "the packer refuses more pulses or buttons than the format counts" {
+  expect Legacy.add_button([], List.filled(65_537, u32(500)), 0) fails :no_room
+
+  var file = List<u8>()
+  for _ in 0..255 { file = Legacy.add_button(file, [500], 0) }
+  expect Legacy.add_button(file, [500], 0) fails :no_room
+}
+
+table Sample | micros: u32 {
+  short      | 500
+  long       | 1500
+  gap        | 40_000
+}
+
+test "a clean capture comes back from the expander" (first: Sample, rest: List<Sample>) {
+  var pulses: List<u32> = [first.micros]
+  for sample in rest { pulses.push(sample.micros) }
+  replay = Legacy.expand(Legacy.add_button([], pulses, 10), 0, u32(pulses.size))
+  expect replay.first_items(pulses.size).map(pulse => u32(pulse.abs())) == pulses
+}
