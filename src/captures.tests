@@ -1,0 +1,44 @@
+fn pulses_of(line: Str) -> List<Micros> { parse(line)[0].captures[0].pulses }
+
+test "captures are gathered by name, in the order of the file" {
+  text = "\u{feff}# The TV\r\nvolume up: +9 -8 +7\r\n\r\npower:5\n volume up : 1\t2 3"
+  expect parse(text) == [
+    ButtonCaptures {
+      name: "volume up",
+      captures: [Capture { line: 2, pulses: [9, 8, 7] }, Capture { line: 5, pulses: [1, 2, 3] }],
+    },
+    ButtonCaptures { name: "power", captures: [Capture { line: 4, pulses: [5] }] },
+  ]
+}
+
+expect pulses_of("a: +560 -1690 +560 -125000") == [560, 1690, 560]
+expect pulses_of("a: 1 1 16777215") == [1, 1, 16_777_215]
+expect parse("# nothing\n").is_empty()
+
+test "a mistake is reported with its line" {
+  expect parse("a: 1\n560 560") fails BadLine { line: 2, mistake: :no_name }
+  expect parse(": 560") fails BadLine { line: 1, mistake: :no_name }
+  expect parse("a\u{1b}[2J: 560") fails BadLine { line: 1, mistake: :unprintable_name }
+  expect parse("a:") fails BadLine { line: 1, mistake: :no_pulses }
+}
+
+test "a length that the file can't hold is refused" {
+  word = each("0", "16777216", "99999999999999999999", "5.5", "x", "+", "++5", "+-5")
+  expect parse("a: {word}") fails BadLine { mistake: :bad_length, .. }
+}
+
+test "signs that don't alternate are refused" {
+  expect parse(each("a: -5 +5", "a: +5 +5 +5", "a: 5 5 -5")) fails BadLine {
+    mistake: :not_alternating,
+    ..,
+  }
+}
+
+test "any capture reads back as it was written" (capture: Capture) {
+  var line = "a:"
+  for at, pulse in capture.pulses {
+    line.add(if at % 2 == 0 { " +{pulse}" } else { " -{pulse}" })
+  }
+
+  expect pulses_of(line) == capture.pulses
+}
