@@ -9,3 +9,40 @@ pub type Tolerance = Int where 0 <= it <= 99
 
 // The pulses of one press of a button. The even places are on, so it begins and ends with on.
 pub data Capture { line: Int, pulses: List<Micros> } where pulses.size % 2 == 1
+
+pub fn is_within(replayed: Micros, captured: Micros, tolerance: Tolerance) -> Bool {
+  (replayed - captured).abs() * 100 <= captured * tolerance
+}
+
+// The lengths that may stand in for several captured pulses at once, and those pulses' average.
+pub type Window { pub readonly low: Micros, pub readonly high: Micros, total: Size, count: Size }
+  where low <= high, count > 0
+
+pub fn Window.new(captured: Micros, tolerance: Tolerance) -> Window {
+  claim every length: Micros { result.has(length) == is_within(length, captured, tolerance) }
+
+  allowance = captured * tolerance / 100
+  high = min(captured + allowance, max_micros)
+  Window { low: captured - allowance, high, total: captured, count: 1 }
+}
+
+pub fn Window.has(self, length: Micros) -> Bool { @low <= length <= @high }
+
+// Returns none if no length suits the pulses of both windows.
+pub fn Window.shared_with(self, other: Window) -> Window? {
+  claim every length: Micros {
+    (result is some(both) and both.has(length)) == (@has(length) and other.has(length))
+  }
+
+  low = max(@low, other.low)
+  high = min(@high, other.high)
+  if low > high { return none }
+  Window { low, high, total: @total + other.total, count: @count + other.count }
+}
+
+// The length in the window that's nearest to the average.
+pub fn Window.best(self) -> Micros {
+  claim @has(result)
+
+  ((@total + @count / 2) / @count).clamp(@low, @high)
+}
