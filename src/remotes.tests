@@ -1,0 +1,64 @@
+// Signals of real kinds of remote, for tests. Each frame ends with its gap.
+import random
+import ./pulses { Capture, Micros }
+
+fn bits(value: Int, count: Int, zero: [Micros], one: [Micros]) -> List<Micros> {
+  var pulses = List<Micros>()
+  for bit in 0..count {
+    pulses.extend(if (value >> bit) % 2 == 0 { zero } else { one })
+  }
+
+  pulses
+}
+
+// NEC sends its 68 pulses once, and then a short frame that means "still held".
+pub fn nec_frame(command: u8) -> List<Micros> {
+  var frame: List<Micros> = [9000, 4500]
+  for byte in [4, 251, Int(command), 255 - Int(command)] {
+    frame.append(bits(byte, 8, [560, 560], [560, 1690]))
+  }
+
+  frame.extend([560, 40_000])
+  frame
+}
+
+pub const nec_repeat: List<Micros> = [9000, 2250, 560, 96_000]
+
+// Sony sends the same 26 pulses over and over.
+pub fn sony_frame(command: u8) -> List<Micros> {
+  var frame: List<Micros> = [2400]
+  frame.append(bits(Int(command), 12, [600, 600], [600, 1200]))
+  frame.push(25_000)
+  frame
+}
+
+// JVC repeats these 34 pulses, and only the first frame has a header before them.
+pub fn jvc_frame(command: u8) -> List<Micros> {
+  var frame = bits(3 + 256 * Int(command), 16, [526, 526], [526, 1580])
+  frame.extend([526, 22_000])
+  frame
+}
+
+// What a receiver hears, which stops at the last on.
+pub fn press(opening: [Micros], repeat: [Micros], rounds: Int) -> List<Micros> {
+  var pulses = copy opening
+  for _ in 0..rounds { pulses.extend(repeat) }
+  _ = pulses.pop()
+  pulses
+}
+
+pub fn nec(command: u8, rounds: Int) -> List<Micros> {
+  press(nec_frame(command), nec_repeat, rounds)
+}
+
+pub fn sony(command: u8, rounds: Int) -> List<Micros> { press([], sony_frame(command), rounds) }
+
+// Moves each pulse by up to a tenth.
+pub fn noisy(pulses: [Micros], seed: u64) -> List<Micros> {
+  var rng = random.new(seed)
+  pulses.map(pulse => pulse - pulse / 10 + rng.below(2 * (pulse / 10) + 1))
+}
+
+pub fn numbered(presses: [List<Micros>]) -> List<Capture> {
+  List.filled_by(presses.size, at => Capture { line: at + 1, pulses: presses[at] })
+}

@@ -1,0 +1,86 @@
+// Separates a button's opening burst from the part that repeats while it's held.
+import ./pulses { Micros, Tolerance, Window }
+
+// How many pulses are sent once, and how many then repeat. The controller takes even places for on,
+// so a repeating part has to be whole pairs, or the end of one round would run into the next.
+pub data Shape { opening: Size, repeat: Size }
+  where if repeat == 0 { opening % 2 == 1 } else { opening % 2 == 0 and repeat % 2 == 0 }
+
+pub fn Shape.size(self) -> Int { @opening + @repeat }
+
+// Returns the stored place that a held button sends as pulse `at`, or none if it has stopped.
+pub fn Shape.place(self, at: Size) -> Size? {
+  claim (result is none) == (@repeat == 0 and at >= @opening)
+  claim if result is some(place) { place < @size() }
+
+  // Pulses that are sent one after the other are never both on or both off.
+  claim if result is some(place) { place % 2 == at % 2 }
+
+  if at < @opening { return at }
+  if @repeat == 0 { return none }
+  @opening + (at - @opening) % @repeat
+}
+
+// Whether one press could give this many pulses. A press is at least a tap, less its last gap.
+pub fn Shape.allows(self, pulse_count: Size) -> Bool {
+  if @repeat == 0 { return pulse_count == @opening }
+  tap = if @opening > 0 { @opening } else { @repeat }
+  pulse_count >= tap - 1
+}
+
+// Finds the smallest shape for one capture. A part only counts as repeating if it's whole frames,
+// is heard twice, and goes on to the end. Otherwise a run of equal bits would pass for a repeat.
+pub fn find_shape(pulses: [Micros], tolerance: Tolerance) -> Shape {
+  require pulses.size % 2 == 1
+
+  var best = Shape { opening: pulses.size, repeat: 0 }
+  gap = shortest_gap(pulses) else return best
+  for repeat in 2..=(pulses.size + 1) / 2 by 2 {
+    if repeat >= best.size() { break }
+    if opening_before(repeat, pulses, gap, tolerance) is some(opening) {
+      if opening + repeat < best.size() { best = Shape { opening, repeat } }
+    }
+  }
+
+  best
+}
+
+// Returns how long an off has to be to end a frame, or none if no off is that long. The offs inside
+// most remotes' frames are under 6 ms, and a slower remote's are under three times its shortest.
+fn shortest_gap(pulses: [Micros]) -> Int? {
+  offs = List<Micros>.filled_by(pulses.size / 2, pair => pulses[2 * pair + 1])
+  gap = max(6000, 3 * try offs.min())
+  if offs.any(off => off >= gap) { gap } else { none }
+}
+
+// Returns the shortest opening after which the pulses come round every `repeat`.
+fn opening_before(repeat: Size, pulses: [Micros], gap: Int, tolerance: Tolerance) -> Size? {
+  latest = pulses.size + 1 - 2 * repeat  // The second round may lack its last gap.
+  var earliest = 0, longest_off = 0
+  for last in pulses.size - repeat..pulses.size {
+    earliest = max(earliest, start_of_run(last, repeat, pulses, tolerance))
+    if earliest > latest { return none }
+    if last % 2 == 1 { longest_off = max(longest_off, pulses[last]) }
+  }
+
+  // If a message has several frames, it mustn't be cut at one of the shorter gaps inside it.
+  closing_gap = max(gap, longest_off / 2)
+  for opening in earliest.round_up(2)..=latest by 2 {
+    starts_frame = opening == 0 or pulses[opening - 1] >= gap
+    if starts_frame and pulses[opening + repeat - 1] >= closing_gap { return opening }
+  }
+
+  none
+}
+
+// Steps back from `last`, a round at a time, while one length suits all of the pulses that it
+// meets. Returns the place just after the pulse that doesn't fit, or 0 if they all do.
+fn start_of_run(last: Size, repeat: Size, pulses: [Micros], tolerance: Tolerance) -> Size {
+  var window = Window(pulses[last], tolerance), at = last - repeat
+  while at >= 0 {
+    window = window.shared_with(Window(pulses[at], tolerance)) else return at + 1
+    at -= repeat
+  }
+
+  0
+}
