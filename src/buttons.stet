@@ -1,0 +1,61 @@
+// Learns a button from its captures. The consensus and the grouping only propose a code. Which
+// captures are accepted is decided here, by comparing each one with that code.
+import ./codes { Code, Mismatch, max_pulses }
+import ./consensus { find_consensus }
+import ./grouping { group }
+import ./pulses { Capture, Tolerance }
+
+pub data Stray { capture: Capture, mismatch: Mismatch }
+
+pub type Button {
+  pub readonly tolerance: Tolerance,
+  pub readonly code: Code,
+  pub readonly accepted: List<Capture>,
+  pub readonly strays: List<Stray>,
+}
+  claim every capture in @accepted { @code.replays(capture, @tolerance) }
+  claim every stray in @strays { not @code.replays(stray.capture, @tolerance) }
+  claim @accepted.size > @strays.size
+  // No stored pulse is made up.
+  claim any capture in @accepted { capture.pulses.size >= @code.shape.size() }
+
+pub type Refusal = no_majority(agreeing: Int) | too_many_lengths(Int) | too_many_pulses(Int)
+
+pub fn learn(captures: [Capture], tolerance: Tolerance) -> Button {
+  claim if succeeds { result.tolerance == tolerance }
+
+  // Each capture is either accepted or reported.
+  claim if succeeds {
+    result.accepted.size + result.strays.size == captures.size and every capture in captures {
+      result.accepted.has(capture) or any stray in result.strays { stray.capture == capture }
+    }
+  }
+
+  code = propose(captures, tolerance)
+  var accepted = List<Capture>(), strays = List<Stray>()
+  for capture in captures {
+    if code.mismatch(capture, tolerance) is some(mismatch) {
+      strays.push(Stray { capture, mismatch })
+    } else {
+      accepted.push(capture)
+    }
+  }
+
+  is_all_heard = accepted.any(capture => capture.pulses.size >= code.shape.size())
+  if accepted.size <= strays.size or not is_all_heard {
+    panic("a code replays the captures that it was made from")
+  }
+
+  Button { tolerance, code, accepted, strays }
+}
+
+fn propose(captures: [Capture], tolerance: Tolerance) -> Code {
+  consensus = find_consensus(captures, tolerance) else fail Refusal.no_majority(0)
+  agreeing = consensus.members.size
+  if 2 * agreeing <= captures.size { fail Refusal.no_majority(agreeing) }
+
+  shape = consensus.shape
+  if shape.size() > max_pulses { fail Refusal.too_many_pulses(shape.size()) }
+  grouping = group(consensus.windows) catch e { fail Refusal.too_many_lengths(e.needed) }
+  Code { shape, lengths: grouping.lengths, references: grouping.references }
+}

@@ -1,0 +1,35 @@
+// A button's code: a few lengths, and a sequence of references to them.
+import ./grouping { max_lengths }
+import ./pulses { Capture, Micros, Tolerance, is_within }
+import ./shapes { Shape }
+
+pub const max_pulses = 65_535  // The file counts them in two bytes.
+
+pub data Code { shape: Shape, lengths: List<Micros>, references: List<Size> }
+  where references.size == shape.size(),
+    references.size <= max_pulses,
+    lengths.size <= max_lengths,
+    every reference in references { reference < lengths.size }
+
+// Returns pulse `at` of a button that's held for ever, or none if it has stopped by then.
+pub fn Code.pulse(self, at: Size) -> Micros? { @lengths[@references[try @shape.place(at)]] }
+
+pub type Mismatch = differs(at: Size, captured: Micros, replayed: Micros) | too_long | too_short
+
+// Says why the code doesn't replay this capture, or returns none if it does.
+pub fn Code.mismatch(self, capture: Capture, tolerance: Tolerance) -> Mismatch? {
+  claim (result is none) == @replays(capture, tolerance)
+
+  for at, captured in capture.pulses {
+    replayed = @pulse(at) else return :too_long
+    if not is_within(replayed, captured, tolerance) { return :differs(at, captured, replayed) }
+  }
+
+  if @shape.allows(capture.pulses.size) { none } else { :too_short }
+}
+
+pub spec fn Code.replays(self, capture: Capture, tolerance: Tolerance) -> Bool {
+  @shape.allows(capture.pulses.size) and every at, captured in capture.pulses {
+    @pulse(at) is some(replayed) and is_within(replayed, captured, tolerance)
+  }
+}
