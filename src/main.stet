@@ -2,9 +2,17 @@
 import cli
 import io
 import system
+import ./comparison { compare }
 import ./packing { Problem, pack }
 import ./pulses { Tolerance }
 import ./report
+
+// Only a file that the old expander has replayed is saved.
+claim before io.save(_, bytes, _) {
+  any compare(packing) returned _ { packing.file == bytes }
+}
+
+claim never uses files except [io.is_same_file, io.read_text, io.save]
 
 // Packs captures of infrared remote buttons into the controller's button file.
 data Options {
@@ -37,8 +45,9 @@ fn run(options: Options) {
     fail Failure.not_packed(report.explain(problem, options.memory))
   }
 
+  comparison = compare(packing)
   io.save(options.out.path(), packing.file) catch e { fail Failure.not_written("{e}") }
-  io.write_stdout(report.summary(packing, options.memory)) catch e {
+  io.write_stdout(report.summary(packing, comparison, options.memory)) catch e {
     fail Failure.not_written("the button file was written, but the report was lost: {e}")
   }
 }

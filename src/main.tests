@@ -21,17 +21,33 @@ fn expect_refusal(arguments: Str, exit_code: u8, message: Str) {
   expect read_file("out") == "earlier"
 }
 
-test "the file is written, and strays are reported" with scenarios {
+// The short pulses average 587, which is 8.8% from 540. The old packer keeps 540, 10% from 600.
+test "the file is written, with a report on strays and on both packers" with scenarios {
   with_tool(() => {
     expect run_command("in -o out") == CommandResult {
       stdout: """
+        #  button  accepted  opening  repeat  lengths  new bytes  new error  old bytes  old error
+        0  power     2 of 3        4       4        6         27       8.8%         27      10.0%
+        1  mute      1 of 1        3       0        2         13       0.0%         13       0.0%
+
         Rejected line 4 (power): pulse 2 is 1700 us, and not about 4500.
-        Wrote 2 buttons in 41 of 1024 bytes.
+        Wrote 2 buttons in 41 of 1024 bytes. The old packer needs 41 bytes for 2.
 
         """,
     }
 
     expect read_file_bytes("out") == pack(two_buttons, 20, 1024).file
+  })
+}
+
+test "the report shows where the old packer falls short" with scenarios {
+  with_tool(() => {
+    lengths = List.filled_by(15, at => "{1000 + 100 * at}").join(" ")
+    write_file("in", "noisy: 990\nnoisy: 1008\nrich: 100 102 {lengths}\n")
+    report = run_command("in -o out -t 1").stdout.lines().map(line => line.words().list().join(" "))
+    expect report[1] == "0 noisy 2 of 2 1 0 1 9 1.0% 9 over, 1.8%"
+    expect report[2] == "1 rich 1 of 1 17 0 16 62 1.0% - too many lengths"
+    expect report[4].ends_with("The old packer needs 10 bytes for 1.")
   })
 }
 

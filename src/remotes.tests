@@ -62,3 +62,7 @@ pub fn noisy(pulses: [Micros], seed: u64) -> List<Micros> {
 pub fn numbered(presses: [List<Micros>]) -> List<Capture> {
   List.filled_by(presses.size, at => Capture { line: at + 1, pulses: presses[at] })
 }
+
+pub fn captures_text(name: Str, presses: [List<Micros>]) -> Text {
+  presses.map(pulses => "{name}:" + pulses.map(pulse => " {pulse}").join("") + "\n").join("")
+}

@@ -1,11 +1,23 @@
 // Words the results for the person who runs the command.
-import ./button_file { max_buttons }
+import unicode
+import ./button_file { max_buttons, record_size }
 import ./codes { Mismatch, max_pulses }
+import ./comparison { Comparison, Replay, Row }
 import ./grouping { max_lengths }
-import ./packing { Packing, Problem, Refused }
+import ./packing { NamedButton, Packing, Problem, Refused }
+import ./pulses { Tolerance }
 
-pub fn summary(packing: Packing, memory: Size) -> Text {
-  var text = ""
+const headings: List<Text> = [
+  "#", "button", "accepted", "opening", "repeat", "lengths", "new bytes", "new error", "old bytes",
+  "old error",
+]
+
+pub fn summary(packing: Packing, comparison: Comparison, memory: Size) -> Text {
+  var lines: List<List<Text>> = [headings]
+  for number, named in packing.buttons { lines.push(cells(number, named, comparison.rows[number])) }
+  alignments = headings.map(name => if name == "button" { unicode.Align.left } else { :right })
+  var text = unicode.format_table(lines, alignments) + "\n"
+
   for named in packing.buttons {
     for stray in named.button.strays {
       text.add("Rejected line {stray.capture.line} ({named.name}): {reason(stray.mismatch)}.\n")
@@ -13,7 +25,42 @@ pub fn summary(packing: Packing, memory: Size) -> Text {
   }
 
   buttons = packing.buttons.size.with_noun("button", "buttons")
-  text + "Wrote {buttons} in {packing.file.size} of {memory} bytes.\n"
+  text.add("Wrote {buttons} in {packing.file.size} of {memory} bytes. ")
+  old_count = comparison.rows.count(row => row.old_result is :packed(_, _))
+  text + "The old packer needs {comparison.old_file_size} bytes for {old_count}.\n"
+}
+
+fn cells(number: Int, named: NamedButton, row: Row) -> List<Text> {
+  button = named.button
+  (old_bytes, old_error) = match row.old_result {
+    :packed(bytes, replay) => ("{bytes}", error_cell(replay, button.tolerance))
+    :refused(:too_many_lengths) => ("-", "too many lengths")
+    :refused(:no_room) => ("-", "too many pulses")
+  }
+
+  [
+    "{number}",
+    named.name,
+    "{button.accepted.size} of {button.accepted.size + button.strays.size}",
+    "{button.code.shape.opening}",
+    "{button.code.shape.repeat}",
+    "{button.code.lengths.size}",
+    "{record_size(button.code)}",
+    error_cell(row.new, button.tolerance),
+    old_bytes,
+    old_error,
+  ]
+}
+
+fn error_cell(replay: Replay, tolerance: Tolerance) -> Text {
+  match replay {
+    :worst_error(tenths) => {
+      percent = "{tenths / 10}.{tenths % 10}%"
+      if replay.is_faithful(tolerance) { percent } else { "over, {percent}" }
+    }
+    :wrong_pulse_count => "wrong pulse count"
+    :not_alternating => "not alternating"
+  }
 }
 
 fn reason(mismatch: Mismatch) -> Text {
