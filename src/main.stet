@@ -12,6 +12,15 @@ claim before io.save(_, bytes, _) {
   any compare(packing) returned _ { packing.file == bytes }
 }
 
+// It's the one that was packed for the tolerance and the memory on the command line, and it fits.
+claim before io.save(_, bytes, _) {
+  any cli.read<Options>(_, _, _, _, _) returned options {
+    bytes.size <= options.memory and any pack(_, tolerance, _) returned packing {
+      packing.file == bytes and tolerance == options.tolerance
+    }
+  }
+}
+
 claim never uses files except [io.is_same_file, io.read_text, io.save]
 
 // Packs captures of infrared remote buttons into the controller's button file.

@@ -2,6 +2,8 @@
 import ./button_file { NoRoom, encode }
 import ./buttons { Button, Refusal, learn }
 import ./captures { BadLine, parse }
+import ./controller { record_start }
+import ./promises { keeps_promises, stored_button_keeps_promises }
 import ./pulses { Tolerance }
 
 pub data NamedButton { name: Text, button: Button }
@@ -15,6 +17,11 @@ pub type Problem = bad_line(BadLine) | no_captures | refused(List<Refused>) | no
 
 pub fn pack(text: Str, tolerance: Tolerance, memory: Size) -> Packing {
   claim if succeeds { result.file.size <= memory }
+  claim if succeeds {
+    every number, named in result.buttons {
+      keeps_promises(result.file, record_start(result.file, number), named.button, tolerance)
+    }
+  }
 
   heard = parse(text) catch e { fail Problem.bad_line(e) }
   if heard.is_empty() { fail Problem.no_captures }
@@ -22,6 +29,8 @@ pub fn pack(text: Str, tolerance: Tolerance, memory: Size) -> Packing {
   // Leaving a button out would renumber the later ones, so one refusal stops the whole file.
   var buttons = List<NamedButton>(), refused = List<Refused>()
   for presses in heard {
+    invariant every named in buttons { named.button.tolerance == tolerance }
+
     button = learn(presses.captures, tolerance) catch refusal {
       refused.push(Refused { name: presses.name, capture_count: presses.captures.size, refusal })
       continue
@@ -34,5 +43,11 @@ pub fn pack(text: Str, tolerance: Tolerance, memory: Size) -> Packing {
 
   codes = buttons.map(named => named.button.code)
   file = encode(codes, memory) catch e { fail Problem.no_room(e) }
+  prove every number, named in buttons {
+    keeps_promises(file, record_start(file, number), named.button, tolerance)
+  } by {
+    stored_button_keeps_promises(file, record_start(file, number), named.button)
+  }
+
   Packing { buttons, file }
 }
