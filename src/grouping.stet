@@ -8,22 +8,38 @@ pub data TooManyLengths { needed: Int }
 
 // Chooses as few lengths as possible, and refers each window to one of them.
 pub fn group(windows: [Window]) -> Grouping {
-  tested claim if succeeds {
-    result.references.size == windows.size
-      and every at, window in windows { window.has(result.lengths[result.references[at]]) }
-  }
+  claim if succeeds { result.suits(windows) }
 
   var lengths = fewest_lengths(windows)
   if lengths.size > max_lengths { fail TooManyLengths { needed: lengths.size } }
 
   // The lengths start at the top edges of their groups, where they may attract a pulse that belongs
   // to the next group. Centering them sends it back, and a second round forgets that it was there.
-  for _ in 0..2 { lengths = centered(windows, lengths) }
-  Grouping { references: windows.map(window => nearest(window, lengths)), lengths }
+  for _ in 0..2 {
+    invariant serves(lengths, windows)
+
+    lengths = centered(windows, assign(windows, lengths))
+  }
+
+  assign(windows, lengths)
+}
+
+pub spec fn Grouping.suits(self, windows: [Window]) -> Bool {
+  @references.size == windows.size and every at, window in windows {
+    @references[at] < @lengths.size and window.has(@lengths[@references[at]])
+  }
+}
+
+spec fn serves(lengths: [Micros], windows: [Window]) -> Bool {
+  every window in windows {
+    any length in lengths { window.has(length) }
+  }
 }
 
 // The window that ends first needs a length, and its top edge serves the most other windows.
 fn fewest_lengths(windows: [Window]) -> List<Micros> {
+  claim serves(result, windows)
+
   var lengths = List<Micros>()
   for window in windows.sorted_by(each_window => each_window.high) {
     is_served = lengths.last() is some(last) and window.has(last)
@@ -33,18 +49,39 @@ fn fewest_lengths(windows: [Window]) -> List<Micros> {
   lengths
 }
 
+fn assign(windows: [Window], take lengths: List<Micros>) -> Grouping {
+  claim if serves(old lengths, windows) { result.suits(windows) }
+
+  Grouping { references: windows.map(window => nearest(window, lengths)), lengths }
+}
+
 // Returns the place of the length that suits the window best.
 fn nearest(window: Window, lengths: [Micros]) -> Size {
+  claim result < lengths.size
+  claim if lengths.any(length => window.has(length)) { window.has(lengths[result]) }
+
   best = window.best()
   lengths.find_min_by(length => (not window.has(length), (length - best).abs()))
     else panic("every window has a length")
 }
 
 // Moves each length as near to its group's average as all of the group's windows allow.
-fn centered(windows: [Window], lengths: [Micros]) -> List<Micros> {
-  var groups = List<Window?>.filled(lengths.size, none)
-  for window in windows {
-    place = nearest(window, lengths)
+fn centered(windows: [Window], grouping: Grouping) -> List<Micros> {
+  proved require grouping.references.size == windows.size
+  claim every at, window in windows {
+    grouping.references[at] < result.size and window.has(result[grouping.references[at]])
+  }
+
+  var groups = List<Window?>.filled(grouping.lengths.size, none)
+  for done, window in windows {
+    invariant every at in 0..done {
+      grouping.references[at] < groups.size
+        and groups[grouping.references[at]] is some(shared)
+        and windows[at].low <= shared.low
+        and shared.high <= windows[at].high
+    }
+
+    place = grouping.references[done]
     groups[place] = if groups[place] is some(others) {
       others.shared_with(window) else panic("a group's windows all have its length")
     } else {
