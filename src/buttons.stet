@@ -49,6 +49,12 @@ pub fn learn(captures: [Capture], tolerance: Tolerance) -> Button {
   Button { tolerance, code, accepted, strays }
 }
 
+// Whether this button's code would do for every accepted capture of the other. That suggests a
+// capture of the wrong button, or a tolerance so wide that it hides the difference.
+pub fn Button.passes_for(self, other: Button) -> Bool {
+  other.accepted.all(capture => @code.mismatch(capture, @tolerance) is none)
+}
+
 fn propose(captures: [Capture], tolerance: Tolerance) -> Code {
   consensus = find_consensus(captures, tolerance) else fail Refusal.no_majority(0)
   agreeing = consensus.members.size

@@ -51,6 +51,15 @@ test "the report shows where the old packer falls short" with scenarios {
   })
 }
 
+test "buttons that the tolerance can't tell apart get a warning" with scenarios {
+  with_tool(() => {
+    write_file("in", "up: 500 500 800\nmute: 500 500 2000\ndown: 500 500 1000\n")
+    warnings = run_command("in -o out").stdout.lines().filter(line => line.starts_with("Warning"))
+    expect warnings == ["Warning: down can't be told from up at this tolerance."]
+    expect not run_command("in -o out -t 10").stdout.contains("Warning")
+  })
+}
+
 test "the file may fill the memory, but not exceed it" with scenarios {
   with_tool(() => {
     expect_refusal("in -o out --memory 40", 1, "the file needs 41 bytes, and the memory has 40")

@@ -24,10 +24,24 @@ pub fn summary(packing: Packing, comparison: Comparison, memory: Size) -> Text {
     }
   }
 
+  text.add(lookalikes(packing.buttons))
   buttons = packing.buttons.size.with_noun("button", "buttons")
   text.add("Wrote {buttons} in {packing.file.size} of {memory} bytes. ")
   old_count = comparison.rows.count(row => row.old_result is :packed(_, _))
   text + "The old packer needs {comparison.old_file_size} bytes for {old_count}.\n"
+}
+
+fn lookalikes(buttons: [NamedButton]) -> Text {
+  var text = ""
+  for number, later in buttons {
+    earlier = buttons[..number].first_where(named => {
+      named.button.passes_for(later.button) or later.button.passes_for(named.button)
+    }) else continue
+
+    text.add("Warning: {later.name} can't be told from {earlier.name} at this tolerance.\n")
+  }
+
+  text
 }
 
 fn cells(number: Int, named: NamedButton, row: Row) -> List<Text> {
