@@ -28,7 +28,8 @@ pub fn summary(packing: Packing, comparison: Comparison, memory: Size) -> Text {
   buttons = packing.buttons.size.with_noun("button", "buttons")
   text.add("Wrote {buttons} in {packing.file.size} of {memory} bytes. ")
   old_count = comparison.rows.count(row => row.old_result is :packed(_, _))
-  text + "The old packer needs {comparison.old_file_size} bytes for {old_count}.\n"
+  old_bytes = comparison.old_file_size.with_noun("byte", "bytes")
+  text + "The old packer needs {old_bytes} for {old_count}.\n"
 }
 
 fn lookalikes(buttons: [NamedButton]) -> Text {
