@@ -15,6 +15,23 @@
 2. A replay begins with on, and on and off strictly alternate, however long I hold the button.
 3. Two buttons whose pulses differ by more than twice my tolerance never get the same code.
 4. The button file is never larger than the controller's memory.
-5. A stray capture never decides a button's code: more than half of the captures have to agree, and
-   I'm told of each one that was rejected.
+5. More than half of my captures of a button agree with its code, and I'm told of each that doesn't.
 6. If the packing fails, the button file that I had is still there, whole.
+
+## Other rules
+- Buttons are numbered in the order that they're first named. If one is refused, nothing is written.
+- A single capture is accepted as it is. A tie is refused, so a remote that flips a bit at each press,
+  as RC-5 does, needs an odd number of captures, and the commoner form is stored.
+- A capture's last pulse is dropped if it's off, since that's only the receiver's wait.
+- A gap is an off of at least 6 ms, and at least three times the capture's shortest off.
+- A part repeats if it's whole frames, is heard twice, and goes on to the capture's end. One held
+  capture is enough to set it, if the others are taps that agree with its opening.
+- A capture of a repeating button may stop anywhere after one tap. Captures of a button that doesn't
+  repeat have to have the same number of pulses.
+- A button gets as few lengths as the tolerance allows, each as near to its group's average as it can
+  be. So a wide tolerance can merge lengths that the remote keeps apart.
+- Buttons that can't be told apart at the tolerance get a warning, and are still written.
+- The format holds 255 buttons, each with 16 lengths and 65,535 stored pulses of up to 16,777,215 us.
+- The old packer takes one capture, so it's given the longest accepted one, with the same tolerance.
+  Its file is only measured, and never saved.
+- `--out` can't be the captures file, and a captures file with no captures is refused.
