@@ -31,7 +31,6 @@ pub fn encode(codes: [Code], memory: Size) -> List<u8> {
     spec before = file
     bytes = record(code)
     file.extend(bytes)
-    proof holds_after(before, bytes, code)
     prove every number in 0..done {
       holds(file, 1 + size_of_records(codes[..number]), codes[number])
     } by {
@@ -81,11 +80,6 @@ pub spec fn holds(file: [u8], start: Int, code: Code) -> Bool {
     and every place, reference in code.references {
       controller.reference(file, start, place) == reference
     }
-}
-
-proof fn holds_after(earlier: [u8], bytes: [u8], code: Code) {
-  require holds(bytes, 0, code)
-  claim holds(earlier + bytes, earlier.size, code)
 }
 
 proof fn still_holds(file: [u8], later: [u8], start: Int, code: Code) {

@@ -15,11 +15,7 @@ pub fn group(windows: [Window]) -> Grouping {
 
   // The lengths start at the top edges of their groups, where they may attract a pulse that belongs
   // to the next group. Centering them sends it back, and a second round forgets that it was there.
-  for _ in 0..2 {
-    invariant serves(lengths, windows)
-
-    lengths = centered(windows, assign(windows, lengths))
-  }
+  for _ in 0..2 { lengths = centered(windows, assign(windows, lengths)) }
 
   assign(windows, lengths)
 }

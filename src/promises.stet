@@ -31,10 +31,6 @@ pub spec fn keeps_promises(file: [u8], start: Int, button: Button, tolerance: In
 pub proof fn stored_button_keeps_promises(file: [u8], start: Int, button: Button) {
   require holds(file, start, button.code)
   claim keeps_promises(file, start, button, button.tolerance)
-
-  prove every at: Size { sends(file, start, at) == signed_pulse(button, at) } by {
-    sends_the_code(file, start, button, at)
-  }
 }
 
 // If two buttons' captures differ anywhere by more than twice the tolerance, as a share of the two
@@ -53,14 +49,4 @@ pub proof fn different_buttons_are_sent_differently(
   require 100 * (captures.0.pulses[at] - captures.1.pulses[at]).abs()
     > tolerance * (captures.0.pulses[at] + captures.1.pulses[at])
   claim sends(file, starts.0, at) != sends(file, starts.1, at)
-}
-
-spec fn signed_pulse(button: Button, at: Size) -> Int {
-  micros = button.code.pulse(at) else return 0
-  if at % 2 == 0 { micros } else { -micros }
-}
-
-proof fn sends_the_code(file: [u8], start: Int, button: Button, at: Size) {
-  require holds(file, start, button.code)
-  claim sends(file, start, at) == signed_pulse(button, at)
 }
