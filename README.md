@@ -49,7 +49,7 @@ stray is never one that the code replays within the tolerance.
   tolerance.
 
 ## What's only tested
-Reading the captures, finding the largest group of them that agree, finding the repeating part, using
-as few lengths as possible, the report, the C code, and that a failure or a power cut leaves the old
-file or the new one. The tests' captures are made up from the NEC, Sony and JVC timings, and none came
-from a real receiver.
+Reading the captures and handing each button its own, finding the largest group of them that agree,
+finding the repeating part, using as few lengths as possible, the report, the C code, and that a
+failure or a power cut leaves the old file or the new one. The tests' captures are made up from the
+NEC, Sony and JVC timings, and none came from a real receiver.
