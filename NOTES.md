@@ -9,6 +9,9 @@
   in legacy/ircode.h, and the memory is 1,024 bytes unless `--memory` says otherwise.
 - **Should a quick tap send the repeating part a least number of times?** Some Sony devices want three
   frames. The file has no such count, so that's left to how long the controller holds the button.
+- **If the largest group needs more than 16 lengths, should a smaller majority be tried?** It isn't.
+  A borderline capture narrows what each length may be, so at a tight tolerance a button can be
+  refused that would fit without it. The refusal says to raise the tolerance.
 
 ## Rules that must always hold
 1. Every pulse that a button replays is within my tolerance of every capture that was accepted.
@@ -20,6 +23,10 @@
 
 ## Other rules
 - Buttons are numbered in the order that they're first named. If one is refused, nothing is written.
+- The largest group of captures that agree is accepted, in whatever order the lines come. A group
+  agrees if one code could replay them all, with the opening and repeat of one of them. Of two groups
+  of the same size, the one that stores fewer pulses wins.
+- A refusal says how many captures agree. Above 32 captures it only says that no more than half do.
 - A single capture is accepted as it is. A tie is refused, so a remote that flips a bit at each press,
   as RC-5 does, needs an odd number of captures, and the commoner form is stored.
 - A capture's last pulse is dropped if it's off, since that's only the receiver's wait.

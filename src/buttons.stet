@@ -19,6 +19,10 @@ pub type Button {
   // No stored pulse is made up.
   claim any capture in @accepted { capture.pulses.size >= @code.shape.size() }
 
+// Among more captures than this, it can take very long to find the largest minority, so a refusal
+// only says that no more than half agree.
+const max_counted_captures = 32
+
 pub type Refusal = no_majority(agreeing: Int) | too_many_lengths(Int) | too_many_pulses(Int)
 
 pub fn learn(captures: [Capture], tolerance: Tolerance) -> Button {
@@ -56,9 +60,11 @@ pub fn Button.passes_for(self, other: Button) -> Bool {
 }
 
 fn propose(captures: [Capture], tolerance: Tolerance) -> Code {
-  consensus = find_consensus(captures, tolerance) else fail Refusal.no_majority(0)
+  half = captures.size / 2
+  at_least = if captures.size <= max_counted_captures { 1 } else { half + 1 }
+  consensus = find_consensus(captures, tolerance, at_least) else fail Refusal.no_majority(half)
   agreeing = consensus.members.size
-  if 2 * agreeing <= captures.size { fail Refusal.no_majority(agreeing) }
+  if agreeing <= half { fail Refusal.no_majority(agreeing) }
 
   shape = consensus.shape
   if shape.size() > max_pulses { fail Refusal.too_many_pulses(shape.size()) }

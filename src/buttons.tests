@@ -32,6 +32,16 @@ test "one capture is enough, but a tie isn't" {
   expect learn([], 20) fails :no_majority(0)
 }
 
+test "among many captures, a bare majority is found, but a minority isn't counted" {
+  all_different = List<List<Micros>>.filled_by(33, at => [100 + at])
+  expect learn(numbered(all_different[..32]), 0) fails :no_majority(1)
+  expect learn(numbered(all_different), 0) fails :no_majority(16)
+
+  same = List<List<Micros>>.filled(34, [500])
+  expect learn(numbered(all_different + same[..33]), 0) fails :no_majority(33)
+  expect learn(numbered(all_different + same), 0).accepted.size == 34
+}
+
 test "a code that the format can't hold is refused" {
   expect learn(numbered([List<Micros>.filled_by(17, at => 100 + at)]), 0) fails :too_many_lengths(
     17

@@ -1,59 +1,124 @@
 // Finds the signal that most of a button's captures agree on.
 import ./pulses { Capture, Tolerance, Window }
+import ./rivals { Rivals }
 import ./shapes { Shape, find_shape }
 
 // For each stored place, the lengths that suit every pulse that the members have there. A member is
 // a capture's place in the list.
 pub data Consensus { shape: Shape, windows: List<Window>, members: List<Size> }
 
-// Lets each capture lead in turn. The one with most members wins, and then the smallest shape.
-pub fn find_consensus(captures: [Capture], tolerance: Tolerance) -> Consensus? {
-  var best: Consensus? = none
-  var joined = List<Shape?>.filled(captures.size, none)
-  for leader, capture in captures {
-    shape = find_shape(capture.pulses, tolerance)
+// A capture that fits a shape by itself, with a window for each stored place that it reaches. It
+// may lead a group if that shape is its own.
+data Candidate { member: Size, windows: List<Window>, may_lead: Bool }
 
-    // A capture that has followed another into this shape would gather much the same members.
-    if joined[leader] == shape { continue }
+// Returns the largest group that agrees in the shape of one of its members, and of those the one
+// with the smallest shape. Returns none if it would have fewer than `at_least` members.
+pub fn find_consensus(captures: [Capture], tolerance: Tolerance, at_least: Int = 1) -> Consensus? {
+  own_shapes = captures.map(capture => find_shape(capture.pulses, tolerance))
+  var shapes = own_shapes.sorted_by(shape => (shape.size(), shape.opening))
+  shapes.dedup()
 
-    next = gather(leader, shape, captures, tolerance)
-    for member in next.members { joined[member] = shape }
-    if best is some(rival) and rival.rank() >= next.rank() { continue }
-    best = next
+  // Ties are settled by the pulses, so that the order of the lines makes no difference.
+  var order = List<Size>.filled_by(captures.size, member => member)
+  order.sort_by(member => captures[member].pulses[..])
+
+  var best: Consensus? = none, to_win = at_least
+  for shape in shapes {
+    allowed = order.filter(member => shape.allows(captures[member].pulses.size))
+    if allowed.size < to_win { continue }
+    candidates = allowed.filter_map(member => {
+      windows = try folded(captures[member], shape, tolerance)
+      Candidate { member, windows, may_lead: own_shapes[member] == shape }
+    })
+
+    group = largest_group(candidates, to_win) else continue
+    to_win = group.size + 1
+    best = agreed(shape, candidates, group)
   }
 
   best
 }
 
-fn Consensus.rank(self) -> (Int, Int) { (@members.size, -@shape.size()) }
-
-fn gather(leader: Size, shape: Shape, captures: [Capture], tolerance: Tolerance) -> Consensus {
-  first_round = captures[leader].pulses[..shape.size()].map(pulse => Window(pulse, tolerance))
-  var windows = narrowed(first_round, shape, captures[leader], shape.size(), tolerance)
-    else panic("a capture fits its own shape")
-  var members: List<Size> = [leader]
-  for at, capture in captures {
-    if at == leader or not shape.allows(capture.pulses.size) { continue }
-    windows = narrowed(windows, shape, capture, 0, tolerance) else continue
-    members.push(at)
+// Lays the capture's rounds over each other, or returns none if no length suits one of the places.
+fn folded(capture: Capture, shape: Shape, tolerance: Tolerance) -> List<Window>? {
+  var windows = capture.pulses.first_items(shape.size()).map(pulse => Window(pulse, tolerance))
+  for at in windows.size..capture.pulses.size {
+    place = try shape.place(at)
+    windows[place] = try windows[place].shared_with(Window(capture.pulses[at], tolerance))
   }
 
-  Consensus { shape, windows, members }
+  windows
 }
 
-// Narrows the windows to suit the capture's pulses from `start` on, or returns none if they can't.
-fn narrowed(
-  windows: [Window],
-  shape: Shape,
-  capture: Capture,
-  start: Size,
-  tolerance: Tolerance,
-) -> List<Window>? {
-  var narrower = copy windows
-  for at in start..capture.pulses.size {
-    place = try shape.place(at)
-    narrower[place] = try narrower[place].shared_with(Window(capture.pulses[at], tolerance))
+// Windows are ranges, so if each two candidates share a length at some place, they all share one.
+// That makes a group agree just when it has no two rivals.
+fn largest_group(candidates: [Candidate], at_least: Int) -> List<Size>? {
+  rivals = find_rivals(candidates)
+  var best: List<Size>? = none, to_win = at_least
+  var is_open = List.filled(candidates.size, true), open_count = candidates.size
+  for leader, candidate in candidates {
+    if open_count < to_win { break }
+    if not candidate.may_lead { continue }
+    if rivals.largest_group_with(leader, copy is_open, to_win) is some(group) {
+      to_win = group.size + 1
+      best = group
+    }
+
+    // Every group that has this leader in it has now been tried.
+    is_open[leader] = false
+    open_count -= 1
   }
 
-  narrower
+  best
+}
+
+// Some candidates that all agree, and the windows that they share.
+data Camp { members: List<Size>, windows: List<Window> }
+
+// Most captures agree, so each is compared with whole camps, and not with every other capture.
+fn find_rivals(candidates: [Candidate]) -> Rivals {
+  var rivals = Rivals(candidates.size), camps = List<Camp>()
+  for newcomer, candidate in candidates {
+    var home: Size? = none
+    for at, camp in camps {
+      if can_agree(camp.windows, candidate.windows) {
+        home = home else at
+        continue
+      }
+
+      for other in camp.members {
+        if not can_agree(candidates[other].windows, candidate.windows) {
+          rivals.add(other, newcomer)
+        }
+      }
+    }
+
+    if home is none { camps.push(Camp { members: [], windows: [] }) }
+    edit camp = camps[home else camps.size - 1]
+    camp.members.push(newcomer)
+    narrow(edit camp.windows, candidate.windows)
+  }
+
+  rivals
+}
+
+fn agreed(shape: Shape, candidates: [Candidate], group: [Size]) -> Consensus {
+  var windows = List<Window>()
+  for at in group { narrow(edit windows, candidates[at].windows) }
+  Consensus { shape, windows, members: group.map(at => candidates[at].member) }
+}
+
+// A capture that stops early has no say in the places that it doesn't reach.
+fn can_agree(one: [Window], other: [Window]) -> Bool {
+  every place in 0..min(one.size, other.size) { one[place].shared_with(other[place]) is not none }
+}
+
+fn narrow(edit windows: List<Window>, other: [Window]) {
+  for place, window in other {
+    if place == windows.size {
+      windows.push(window)
+    } else {
+      windows[place] = windows[place].shared_with(window) else panic("a group has no two rivals")
+    }
+  }
 }

@@ -1,5 +1,6 @@
+import random
 import ./pulses { Micros }
-import ./remotes { nec, noisy, numbered, sony }
+import ./remotes { nec, noisy, numbered, press, sony }
 
 fn members_of(presses: [List<Micros>]) -> List<Size> {
   consensus = find_consensus(numbered(presses), 20) else return []
@@ -44,3 +45,93 @@ test "without a repeat, the captures have to be the same size" {
 }
 
 expect find_consensus([], 20) is none
+
+test "a capture that suits the first doesn't keep a larger group out" {
+  presses: List<List<Micros>> = [
+    [700, 700, 500],
+    [700, 700, 700],
+    [500, 400, 500],
+    [500, 500, 400],
+    [700, 500, 400],
+    [700, 700, 500],
+  ]
+  expect members_of(presses) == [0, 3, 4, 5]
+}
+
+// Whether one length is near enough to all of these.
+fn share_a_length(pulses: [Micros], tolerance: Tolerance) -> Bool {
+  (some(shortest), some(longest)) = (pulses.min(), pulses.max()) else return true
+  (longest * (100 - tolerance)).ceil_div(100) <= shortest * (100 + tolerance) / 100
+}
+
+// The rules in NOTES.md, for whether one code of this shape could replay all of the presses.
+fn agree_in(shape: Shape, presses: [List<Micros>], tolerance: Tolerance) -> Bool {
+  tap = if shape.opening > 0 { shape.opening } else { shape.repeat }
+  var heard = List<List<Micros>>.filled(shape.opening + shape.repeat, [])
+  for pulses in presses {
+    if pulses.size < tap - 1 or (shape.repeat == 0 and pulses.size != tap) { return false }
+    var place = 0
+    for pulse in pulses {
+      heard[place].push(pulse)
+      place = if place + 1 < heard.size { place + 1 } else { shape.opening }
+    }
+  }
+
+  heard.all(pulses => share_a_length(pulses, tolerance))
+}
+
+// Tries every group, in the shape of each of its members. Returns the most members that agree, and
+// the fewest pulses that such a group has to store.
+fn best_of_every_group(presses: [List<Micros>], tolerance: Tolerance) -> (Int, Int) {
+  shapes = presses.map(pulses => find_shape(pulses, tolerance))
+  var best = (0, 0)
+  for chosen in 1..1 << presses.size {
+    members = List.filled_by(presses.size, at => at).filter(at => (chosen >> at) % 2 == 1)
+    if members.size < best.0 { continue }
+    for leader in members {
+      if agree_in(shapes[leader], members.map(at => presses[at]), tolerance) {
+        best = max(best, (members.size, -shapes[leader].size()))
+      }
+    }
+  }
+
+  (best.0, -best.1)
+}
+
+// Up to eight taps and holds of a tiny remote, with so much noise that only some pairs agree.
+fn borderline_presses(edit rng: random.Rng) -> List<List<Micros>> {
+  opening: List<Micros> = if rng.below(2) == 0 { [] } else { [1000, 500, 500, 20_000] }
+  most_rounds = 1 + rng.below(3)
+  List.filled_by(1 + rng.below(8), _ => {
+    clean = press(opening, [500, 500, 500, 20_000], 1 + rng.below(most_rounds))
+    clean.map(pulse => if rng.below(4) == 0 { pulse * (7 + rng.below(7)) / 10 } else { pulse })
+  })
+}
+
+test "the group is as large as the best of every group" (seed: u64) {
+  var rng = random.new(seed)
+  for tolerance in [10, 15, 20, 25] {
+    presses = borderline_presses(edit rng)
+    consensus = find_consensus(numbered(presses), tolerance) else panic("there's a capture")
+    members = consensus.members.map(at => presses[at])
+    expect (Set.of(consensus.members).size, consensus.shape.size())
+      == best_of_every_group(presses, tolerance)
+    expect agree_in(consensus.shape, members, tolerance)
+    expect members.any(pulses => find_shape(pulses, tolerance) == consensus.shape)
+  }
+}
+
+test "the order of the lines makes no difference" (seed: u64) {
+  var rng = random.new(seed)
+  for tolerance in [10, 15, 20, 25] {
+    var captures = numbered(borderline_presses(edit rng))
+    first = outcome(captures, tolerance)
+    rng.shuffle(edit captures)
+    expect outcome(captures, tolerance) == first
+  }
+}
+
+fn outcome(captures: [Capture], tolerance: Tolerance) -> (Shape, List<Window>, List<Int>) {
+  consensus = find_consensus(captures, tolerance) else panic("there's a capture")
+  (consensus.shape, consensus.windows, consensus.members.map(at => captures[at].line).sorted())
+}

@@ -60,6 +60,20 @@ test "buttons that the tolerance can't tell apart get a warning" with scenarios 
   })
 }
 
+test "a majority is found, whichever line comes first" with scenarios {
+  with_tool(() => {
+    lines = [
+      "a: 700 700 500\n", "a: 700 700 700\n", "a: 500 400 500\n", "a: 500 500 400\n",
+      "a: 700 500 400\n", "a: 700 700 500\n",
+    ]
+    for first in 0..lines.size {
+      write_file("in", (lines[first..] + lines[..first]).join(""))
+      expect run_command("in -o out").stdout.contains(" 4 of 6 ")
+      expect read_file_bytes("out") == pack(lines.join(""), 20, 1024).file
+    }
+  })
+}
+
 test "the file may fill the memory, but not exceed it" with scenarios {
   with_tool(() => {
     expect_refusal("in -o out --memory 40", 1, "the file needs 41 bytes, and the memory has 40")
