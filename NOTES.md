@@ -33,6 +33,10 @@
 - A gap is an off of at least 6 ms, and at least three times the capture's shortest off.
 - A part repeats if it's whole frames, is heard twice, and goes on to the capture's end. One held
   capture is enough to set it, if the others are taps that agree with its opening.
+- The gap that closes a repeating part is at least half as long as any off in the capture's last
+  round, so that a message of several frames isn't cut at a gap inside it.
+- Of the splits that those rules allow, the one that stores fewest pulses is taken, and then the one
+  with the shorter repeat.
 - A capture of a repeating button may stop anywhere after one tap. Captures of a button that doesn't
   repeat have to have the same number of pulses.
 - A button gets as few lengths as the tolerance allows, each as near to its group's average as it can

@@ -1,5 +1,6 @@
+import random
 import ./pulses { Micros }
-import ./remotes { nec, noisy, numbered, sony }
+import ./remotes { nec, noisy, numbered, press, sony }
 import ./shapes { Shape }
 
 test "noise averages out" {
@@ -73,4 +74,65 @@ test "a capture that's in the majority is never refused" (
   }
 
   expect button.strays.all(stray => stray.capture.line == 1)
+}
+
+// A frame of a made-up remote, which its header tells apart from other frames.
+fn random_frame(header: Micros, edit rng: random.Rng) -> List<Micros> {
+  var frame: List<Micros> = [header, 500]
+  for _ in 0..2 * rng.below(5) {
+    frame.push(if rng.below(2) == 0 { 500 } else { 1500 })
+  }
+
+  frame + [500, 30_000]
+}
+
+fn shuffled(take presses: List<List<Micros>>, edit rng: random.Rng) -> List<Capture> {
+  rng.shuffle(edit presses)
+  numbered(presses.map(pulses => noisy(pulses, u64(rng.below(1_000_000)))))
+}
+
+test "one hold sets the repeat, if the taps agree with its opening" (seed: u64) {
+  var rng = random.new(seed)
+  opening: List<Micros> = if rng.below(3) == 0 { [] } else { random_frame(9000, edit rng) }
+  repeat = random_frame(4000, edit rng)
+  tap = press(opening, repeat, if opening.is_empty() { 1 } else { 0 })
+  taps = List.filled(2 + rng.below(4), tap)
+  hold = press(opening, repeat, 2 + rng.below(4))
+
+  button = learn(shuffled(taps + [hold], edit rng), 20)
+  expect button.code.shape == Shape { opening: opening.size, repeat: repeat.size }
+  expect button.strays.is_empty()
+
+  // With any pulse of its tap wrong, the hold is a stray, and sets nothing.
+  var wrong_hold = copy hold
+  wrong_hold[rng.below(tap.size)] = 100
+  tapped = learn(shuffled(taps + [wrong_hold], edit rng), 20)
+  expect tapped.code.shape == Shape { opening: tap.size, repeat: 0 }
+  expect tapped.strays.map(stray => stray.capture.pulses.size) == [hold.size]
+}
+
+test "a part that no capture has twice doesn't repeat, however many have it once" (seed: u64) {
+  var rng = random.new(seed)
+  once = press(random_frame(9000, edit rng), random_frame(4000, edit rng), 1)
+  button = learn(shuffled(List.filled(1 + rng.below(5), once), edit rng), 20)
+  expect button.code.shape == Shape { opening: once.size, repeat: 0 }
+}
+
+test "a capture of a repeating button may stop anywhere after one tap, but not before" (seed: u64) {
+  var rng = random.new(seed)
+  opening: List<Micros> = if rng.below(3) == 0 { [] } else { random_frame(9000, edit rng) }
+  repeat = random_frame(4000, edit rng)
+  tap_size = if opening.is_empty() { repeat.size - 1 } else { opening.size - 1 }
+  hold = press(opening, repeat, 2)
+  for size in 1..=hold.size by 2 {
+    presses: List<List<Micros>> = [hold, hold, copy hold[..size]]
+    button = learn(shuffled(presses, edit rng), 20)
+    expect button.code.shape == Shape { opening: opening.size, repeat: repeat.size }
+    expect button.strays.map(stray => stray.capture.pulses.size)
+      == if size < tap_size { [size] } else { [] }
+
+    // A noisy stray may also have a pulse that's too far off, and be rejected for that.
+    expect learn(numbered(presses), 20).strays.map(stray => stray.mismatch)
+      == if size < tap_size { [Mismatch.too_short] } else { [] }
+  }
 }

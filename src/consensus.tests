@@ -1,6 +1,6 @@
 import random
 import ./pulses { Micros }
-import ./remotes { nec, noisy, numbered, press, sony }
+import ./remotes { nec, noisy, numbered, press, share_a_length, sony }
 
 fn members_of(presses: [List<Micros>]) -> List<Size> {
   consensus = find_consensus(numbered(presses), 20) else return []
@@ -56,12 +56,6 @@ test "a capture that suits the first doesn't keep a larger group out" {
     [700, 700, 500],
   ]
   expect members_of(presses) == [0, 3, 4, 5]
-}
-
-// Whether one length is near enough to all of these.
-fn share_a_length(pulses: [Micros], tolerance: Tolerance) -> Bool {
-  (some(shortest), some(longest)) = (pulses.min(), pulses.max()) else return true
-  (longest * (100 - tolerance)).ceil_div(100) <= shortest * (100 + tolerance) / 100
 }
 
 // The rules in NOTES.md, for whether one code of this shape could replay all of the presses.

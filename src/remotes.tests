@@ -1,6 +1,6 @@
 // Signals of real kinds of remote, for tests. Each frame ends with its gap.
 import random
-import ./pulses { Capture, Micros }
+import ./pulses { Capture, Micros, Tolerance }
 
 fn bits(value: Int, count: Int, zero: [Micros], one: [Micros]) -> List<Micros> {
   var pulses = List<Micros>()
@@ -65,4 +65,10 @@ pub fn numbered(presses: [List<Micros>]) -> List<Capture> {
 
 pub fn captures_text(name: Str, presses: [List<Micros>]) -> Text {
   presses.map(pulses => "{name}:" + pulses.map(pulse => " {pulse}").join("") + "\n").join("")
+}
+
+// Whether one length is near enough to all of these.
+pub fn share_a_length(pulses: [Micros], tolerance: Tolerance) -> Bool {
+  (some(shortest), some(longest)) = (pulses.min(), pulses.max()) else return true
+  (longest * (100 - tolerance)).ceil_div(100) <= shortest * (100 + tolerance) / 100
 }

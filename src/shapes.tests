@@ -1,5 +1,6 @@
+import random
 import ./pulses { Capture }
-import ./remotes { jvc_frame, nec, noisy, press, sony, sony_frame }
+import ./remotes { jvc_frame, nec, noisy, press, share_a_length, sony, sony_frame }
 
 fn shape_of(pulses: [Micros]) -> (Int, Int) {
   shape = find_shape(pulses, 20)
@@ -53,4 +54,79 @@ test "a held button goes round its repeating part" {
 
 test "a capture fits its own shape" (capture: Capture, tolerance: Tolerance) {
   expect find_shape(capture.pulses, tolerance).allows(capture.pulses.size)
+}
+
+test "a gap is at least 6 ms, and at least three times the shortest off" {
+  expect shape_of(press([], [500, 500, 500, 6000], 2)) == (0, 4)
+  expect shape_of(press([], [500, 500, 500, 5999], 2)) == (7, 0)
+  expect shape_of(press([], [500, 3000, 500, 9000], 2)) == (0, 4)
+  expect shape_of(press([], [500, 3000, 500, 8999], 2)) == (7, 0)
+}
+
+test "a part that stops before the capture's end doesn't repeat" {
+  expect shape_of(press([], sony_frame(1) + sony_frame(1) + sony_frame(1) + sony_frame(2), 1))
+    == (103, 0)
+}
+
+// The rules in NOTES.md, for whether the pulses may be split like this.
+fn may_repeat(pulses: [Micros], opening: Size, repeat: Size, tolerance: Tolerance) -> Bool {
+  places = List.filled_by(pulses.size, at => at)
+  offs = places.filter(at => at % 2 == 1)
+  var gaps = offs.filter(at => pulses[at] >= 6000)
+  gaps.retain(at => offs.any(other => pulses[at] >= 3 * pulses[other]))
+
+  is_heard_twice = opening + 2 * repeat - 1 <= pulses.size
+  is_whole_frames = (opening == 0 or gaps.has(opening - 1)) and gaps.has(opening + repeat - 1)
+  if not is_heard_twice or not is_whole_frames { return false }
+
+  last_round = offs.filter(at => at >= pulses.size - repeat)
+  if last_round.any(at => pulses[opening + repeat - 1] < pulses[at] / 2) { return false }
+
+  places[opening..opening + repeat].all(first => {
+    rounds = places[first..].filter(at => (at - first) % repeat == 0)
+    share_a_length(rounds.map(at => pulses[at]), tolerance)
+  })
+}
+
+// Tries every split, from the smallest up, and the shorter repeat first.
+fn smallest_split(pulses: [Micros], tolerance: Tolerance) -> Shape {
+  for size in 2..pulses.size by 2 {
+    for repeat in 2..=size by 2 {
+      opening = size - repeat
+      if may_repeat(pulses, opening, repeat, tolerance) { return Shape { opening, repeat } }
+    }
+  }
+
+  Shape { opening: pulses.size, repeat: 0 }
+}
+
+const sample_ons: List<Micros> = [500, 700, 1000]
+const sample_offs: List<Micros> = [500, 500, 2500, 5999, 6000, 7500, 12_001, 12_002, 40_000]
+
+fn random_pairs(count: Size, edit rng: random.Rng) -> List<Micros> {
+  var pulses = List<Micros>()
+  for _ in 0..count {
+    pulses.push(sample_ons[rng.below(sample_ons.size)])
+    pulses.push(sample_offs[rng.below(sample_offs.size)])
+  }
+
+  pulses
+}
+
+// A hold of a made-up remote, which may stop anywhere, and may have a glitch.
+fn random_hold(edit rng: random.Rng) -> List<Micros> {
+  opening = random_pairs(rng.below(4), edit rng)
+  repeat = random_pairs(1 + rng.below(4), edit rng)
+  var pulses = press(opening, repeat, 2 + rng.below(3))
+  pulses.truncate(pulses.size - 2 * rng.below(repeat.size / 2 + 1))
+  if rng.below(3) == 0 { pulses[rng.below(pulses.size)] = 700 }
+  if rng.below(3) == 0 { noisy(pulses, u64(rng.below(1000))) } else { pulses }
+}
+
+test "the shape is the smallest of all the splits that the rules allow" (seed: u64) {
+  var rng = random.new(seed)
+  for tolerance in [0, 5, 10, 20, 30, 40, 99] {
+    pulses = random_hold(edit rng)
+    expect find_shape(pulses, tolerance) == smallest_split(pulses, tolerance)
+  }
 }
