@@ -4,6 +4,7 @@ import ./codes { Code, Mismatch, max_pulses }
 import ./consensus { find_consensus }
 import ./grouping { group }
 import ./pulses { Capture, Tolerance }
+import ./shapes { shows_split }
 
 pub data Stray { capture: Capture, mismatch: Mismatch }
 
@@ -18,6 +19,10 @@ pub type Button {
   claim @accepted.size > @strays.size
   // No stored pulse is made up.
   claim any capture in @accepted { capture.pulses.size >= @code.shape.size() }
+  // Nor is the repeat.
+  claim any capture in @accepted {
+    shows_split(capture.pulses, @code.shape.opening, @code.shape.repeat)
+  }
 
 // Among more captures than this, it can take very long to find the largest minority, so a refusal
 // only says that no more than half agree.
@@ -45,10 +50,7 @@ pub fn learn(captures: [Capture], tolerance: Tolerance) -> Button {
     }
   }
 
-  is_all_heard = accepted.any(capture => capture.pulses.size >= code.shape.size())
-  if accepted.size <= strays.size or not is_all_heard {
-    panic("a code replays the captures that it was made from")
-  }
+  if accepted.size <= strays.size { panic("a code replays the captures that it was made from") }
 
   Button { tolerance, code, accepted, strays }
 }
@@ -60,6 +62,13 @@ pub fn Button.passes_for(self, other: Button) -> Bool {
 }
 
 fn propose(captures: [Capture], tolerance: Tolerance) -> Code {
+  claim if succeeds {
+    any capture in captures {
+      result.replays(capture, tolerance)
+        and shows_split(capture.pulses, result.shape.opening, result.shape.repeat)
+    }
+  }
+
   half = captures.size / 2
   at_least = if captures.size <= max_counted_captures { 1 } else { half + 1 }
   consensus = find_consensus(captures, tolerance, at_least) else fail Refusal.no_majority(half)

@@ -1,7 +1,7 @@
 // Finds the signal that most of a button's captures agree on.
-import ./pulses { Capture, Tolerance, Window }
+import ./pulses { Capture, Tolerance, Window, is_within }
 import ./rivals { Rivals }
-import ./shapes { Shape, find_shape }
+import ./shapes { Shape, find_shape, shows_split }
 
 // For each stored place, the lengths that suit every pulse that the members have there. A member is
 // a capture's place in the list.
@@ -14,6 +14,10 @@ data Candidate { member: Size, windows: List<Window>, may_lead: Bool }
 // Returns the largest group that agrees in the shape of one of its members, and of those the one
 // with the smallest shape. Returns none if it would have fewer than `at_least` members.
 pub fn find_consensus(captures: [Capture], tolerance: Tolerance, at_least: Int = 1) -> Consensus? {
+  claim if result is some(consensus) {
+    any capture in captures { consensus.is_led_by(capture, tolerance) }
+  }
+
   own_shapes = captures.map(capture => find_shape(capture.pulses, tolerance))
   var shapes = own_shapes.sorted_by(shape => (shape.size(), shape.opening))
   shapes.dedup()
@@ -24,12 +28,24 @@ pub fn find_consensus(captures: [Capture], tolerance: Tolerance, at_least: Int =
 
   var best: Consensus? = none, to_win = at_least
   for shape in shapes {
+    invariant if best is some(consensus) {
+      any capture in captures { consensus.is_led_by(capture, tolerance) }
+    }
+
     allowed = order.filter(member => shape.allows(captures[member].pulses.size))
     if allowed.size < to_win { continue }
     candidates = allowed.filter_map(member => {
       windows = try folded(captures[member], shape, tolerance)
       Candidate { member, windows, may_lead: own_shapes[member] == shape }
     })
+
+    prove every candidate in candidates {
+      candidate.member < captures.size
+        and suit(candidate.windows, shape, captures[candidate.member], tolerance)
+        and if candidate.may_lead {
+          shows_split(captures[candidate.member].pulses, shape.opening, shape.repeat)
+        }
+    }
 
     group = largest_group(candidates, to_win) else continue
     to_win = group.size + 1
@@ -39,10 +55,41 @@ pub fn find_consensus(captures: [Capture], tolerance: Tolerance, at_least: Int =
   best
 }
 
+// The capture is evidence for the shape, and any code that keeps to the windows replays it.
+pub spec fn Consensus.is_led_by(self, capture: Capture, tolerance: Tolerance) -> Bool {
+  shows_split(capture.pulses, @shape.opening, @shape.repeat)
+    and suit(@windows, @shape, capture, tolerance)
+}
+
+spec fn suit(windows: [Window], shape: Shape, capture: Capture, tolerance: Tolerance) -> Bool {
+  every at, captured in capture.pulses {
+    shape.place(at) is some(place)
+      and place < windows.size
+      and is_within(windows[place].low, captured, tolerance)
+      and is_within(windows[place].high, captured, tolerance)
+  }
+}
+
+spec fn are_inside(windows: [Window], wider: [Window]) -> Bool {
+  wider.size <= windows.size and every place, window in wider {
+    window.low <= windows[place].low and windows[place].high <= window.high
+  }
+}
+
 // Lays the capture's rounds over each other, or returns none if no length suits one of the places.
 fn folded(capture: Capture, shape: Shape, tolerance: Tolerance) -> List<Window>? {
+  claim if result is some(windows) { suit(windows, shape, capture, tolerance) }
+
   var windows = capture.pulses.first_items(shape.size()).map(pulse => Window(pulse, tolerance))
   for at in windows.size..capture.pulses.size {
+    invariant windows.size == min(shape.size(), capture.pulses.size)
+    invariant every done in 0..at {
+      shape.place(done) is some(place)
+        and place < windows.size
+        and is_within(windows[place].low, capture.pulses[done], tolerance)
+        and is_within(windows[place].high, capture.pulses[done], tolerance)
+    }
+
     place = try shape.place(at)
     windows[place] = try windows[place].shared_with(Window(capture.pulses[at], tolerance))
   }
@@ -53,6 +100,10 @@ fn folded(capture: Capture, shape: Shape, tolerance: Tolerance) -> List<Window>?
 // Windows are ranges, so if each two candidates share a length at some place, they all share one.
 // That makes a group agree just when it has no two rivals.
 fn largest_group(candidates: [Candidate], at_least: Int) -> List<Size>? {
+  claim if result is some(group) {
+    any at in group { at < candidates.size and candidates[at].may_lead }
+  }
+
   rivals = find_rivals(candidates)
   var best: List<Size>? = none, to_win = at_least
   var is_open = List.filled(candidates.size, true), open_count = candidates.size
@@ -103,6 +154,11 @@ fn find_rivals(candidates: [Candidate]) -> Rivals {
 }
 
 fn agreed(shape: Shape, candidates: [Candidate], group: [Size]) -> Consensus {
+  claim result.shape == shape
+  claim every at in group {
+    at < candidates.size and are_inside(result.windows, candidates[at].windows)
+  }
+
   var windows = List<Window>()
   for at in group { narrow(edit windows, candidates[at].windows) }
   Consensus { shape, windows, members: group.map(at => candidates[at].member) }
@@ -114,7 +170,11 @@ fn can_agree(one: [Window], other: [Window]) -> Bool {
 }
 
 fn narrow(edit windows: List<Window>, other: [Window]) {
+  claim are_inside(windows, old windows) and are_inside(windows, other)
+
   for place, window in other {
+    invariant are_inside(windows, old windows) and are_inside(windows, other[..place])
+
     if place == windows.size {
       windows.push(window)
     } else {

@@ -1,8 +1,9 @@
 // The spec's rules, stated on the bytes of the button file, and why a learned button keeps them.
 import ./button_file { holds }
 import ./buttons { Button }
-import ./controller { sends }
+import ./controller { opening, repeat, sends }
 import ./pulses { Capture }
+import ./shapes { shows_split }
 
 // The record at `start` sends each of the capture's pulses, to within the tolerance.
 pub spec fn replays(file: [u8], start: Int, capture: Capture, tolerance: Int) -> Bool {
@@ -25,7 +26,10 @@ pub spec fn alternates(file: [u8], start: Int) -> Bool {
 
 pub spec fn keeps_promises(file: [u8], start: Int, button: Button, tolerance: Int) -> Bool {
   alternates(file, start)
-    and every capture in button.accepted { replays(file, start, capture, tolerance) }
+    and (every capture in button.accepted { replays(file, start, capture, tolerance) })
+    and any capture in button.accepted {
+      shows_split(capture.pulses, opening(file, start), repeat(file, start))
+    }
 }
 
 pub proof fn stored_button_keeps_promises(file: [u8], start: Int, button: Button) {

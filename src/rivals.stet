@@ -22,6 +22,8 @@ pub fn Rivals.largest_group_with(
   take is_open: List<Bool>,
   at_least: Int,
 ) -> List<Size>? {
+  claim if result is some(group) { group.has(leader) }
+
   @close_around(leader, edit is_open)
   var group = try @largest_group(is_open, at_least - 1)
   group.push(leader)

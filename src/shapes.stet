@@ -28,10 +28,28 @@ pub fn Shape.allows(self, pulse_count: Size) -> Bool {
   pulse_count >= tap - 1
 }
 
+// An off that ends a frame.
+spec fn is_gap(pulses: [Micros], at: Int) -> Bool {
+  0 <= at < pulses.size
+    and at % 2 == 1
+    and pulses[at] >= 6000
+    and any other, off in pulses { other % 2 == 1 and pulses[at] >= 3 * off }
+}
+
+// Whether the pulses are evidence for this split. If nothing repeats, they're just the opening.
+// Otherwise both parts are whole frames, and the repeat is heard twice, but for its last gap.
+pub spec fn shows_split(pulses: [Micros], opening: Int, repeat: Int) -> Bool {
+  if repeat == 0 { return pulses.size == opening }
+  (opening == 0 or is_gap(pulses, opening - 1))
+    and is_gap(pulses, opening + repeat - 1)
+    and pulses.size >= opening + 2 * repeat - 1
+}
+
 // Finds the smallest shape for one capture. A part only counts as repeating if it's whole frames,
 // is heard twice, and goes on to the end. Otherwise a run of equal bits would pass for a repeat.
 pub fn find_shape(pulses: [Micros], tolerance: Tolerance) -> Shape {
   require pulses.size % 2 == 1
+  claim shows_split(pulses, result.opening, result.repeat)
 
   var best = Shape { opening: pulses.size, repeat: 0 }
   gap = shortest_gap(pulses) else return best
@@ -48,6 +66,10 @@ pub fn find_shape(pulses: [Micros], tolerance: Tolerance) -> Shape {
 // Returns how long an off has to be to end a frame, or none if no off is that long. The offs inside
 // most remotes' frames are under 6 ms, and a slower remote's are under three times its shortest.
 fn shortest_gap(pulses: [Micros]) -> Int? {
+  claim if result is some(gap) {
+    gap >= 6000 and any at, off in pulses { at % 2 == 1 and gap >= 3 * off }
+  }
+
   offs = List<Micros>.filled_by(pulses.size / 2, pair => pulses[2 * pair + 1])
   gap = max(6000, 3 * try offs.min())
   if offs.any(off => off >= gap) { gap } else { none }
@@ -55,6 +77,13 @@ fn shortest_gap(pulses: [Micros]) -> Int? {
 
 // Returns the shortest opening after which the pulses come round every `repeat`.
 fn opening_before(repeat: Size, pulses: [Micros], gap: Int, tolerance: Tolerance) -> Size? {
+  claim if result is some(opening) {
+    opening % 2 == 0
+      and opening + 2 * repeat - 1 <= pulses.size
+      and (opening == 0 or pulses[opening - 1] >= gap)
+      and pulses[opening + repeat - 1] >= gap
+  }
+
   latest = pulses.size + 1 - 2 * repeat  // The second round may lack its last gap.
   var earliest = 0, longest_off = 0
   for last in pulses.size - repeat..pulses.size {
