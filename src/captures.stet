@@ -1,4 +1,5 @@
 // Reads the captures file, in which each line is one press, as in `power: +9000 -4500 +560`.
+import ./captures_file { Press, button_names, length_in, name_on, presses_of, pulses_on }
 import ./pulses { Capture, Micros }
 
 pub data ButtonCaptures { name: Text, captures: List<Capture> }
@@ -15,21 +16,53 @@ pub data BadLine { line: Int, mistake: Mistake }
 
 // Returns the buttons in the order that they're first named.
 pub fn parse(text: Str) -> List<ButtonCaptures> {
+  claim if succeeds { is_read_from(result, text.lines()) }
+
   var by_name = Map<Text, List<Capture>>()
-  for index, whole_line in text.trim_prefix("\u{feff}").lines() {
+  lines = text.lines()
+  for index, whole_line in lines {
+    invariant by_name.entry_list().map(entry => entry.key.bytes) == button_names(lines[..index])
+    invariant every name: Text {
+      as_presses(by_name.get(name) else []) == presses_of(lines[..index], name)
+    }
+
     line = index + 1
     content = whole_line.trim()
     if content.is_empty() or content.starts_with("#") { continue }
 
-    (name, capture) = parse_capture(content, line) catch mistake { fail BadLine { line, mistake } }
+    (name, capture) = parse_capture(whole_line, line) catch mistake {
+      fail BadLine { line, mistake }
+    }
+
     by_name.get_or_insert(name, []).push(capture)
   }
 
   by_name.map((name, captures) => ButtonCaptures { name, captures })
 }
 
-fn parse_capture(content: Str, line: Int) -> (Text, Capture) {
-  (label, some(numbers)) = content.cut_last(':') else fail Mistake.no_name
+// Every name is there, in its place, with all of its own captures and no others.
+pub spec fn is_read_from(buttons: [ButtonCaptures], lines: [Str]) -> Bool {
+  buttons.size == button_names(lines).size and every number, button in buttons {
+    button.name.bytes == button_names(lines)[number]
+      and as_presses(button.captures) == presses_of(lines, button.name)
+  }
+}
+
+pub spec fn as_presses(captures: [Capture]) -> List<Press> {
+  captures.map(capture => as_press(capture))
+}
+
+pub spec fn as_press(capture: Capture) -> Press {
+  Press { line: capture.line, pulses: capture.pulses }
+}
+
+fn parse_capture(whole_line: Str, line: Int) -> (Text, Capture) {
+  claim if succeeds { result.0.bytes == name_on(whole_line) }
+  claim if succeeds {
+    as_press(result.1) == Press { line, pulses: pulses_on(whole_line) }
+  }
+
+  (label, some(numbers)) = whole_line.trim().cut_last(':') else fail Mistake.no_name
   name = label.trim()
   if name.is_empty() { fail Mistake.no_name }
   for char in name.chars {
@@ -37,7 +70,15 @@ fn parse_capture(content: Str, line: Int) -> (Text, Capture) {
   }
 
   var pulses = List<Micros>()
-  for word in numbers.words() { pulses.push(parse_pulse(word, is_on: pulses.size % 2 == 0)) }
+  spec words = numbers.bytes.word_list()
+  for word in numbers.words() {
+    invariant pulses.size <= words.size and _rest.remaining() == words[pulses.size..]
+    invariant every at, pulse in pulses { pulse == length_in(words[at]) }
+
+    pulses.push(parse_pulse(word, is_on: pulses.size % 2 == 0))
+  }
+
+  prove pulses == words.map(word => length_in(word))
   if pulses.is_empty() { fail Mistake.no_pulses }
 
   // A last off is how long the receiver waited before it gave up, and not part of the signal.
@@ -46,6 +87,8 @@ fn parse_capture(content: Str, line: Int) -> (Text, Capture) {
 }
 
 fn parse_pulse(word: Str, is_on: Bool) -> Micros {
+  claim if succeeds { result == length_in(word) }
+
   (sign, wrong_sign) = if is_on { ("+", "-") } else { ("-", "+") }
   if word.starts_with(wrong_sign) { fail Mistake.not_alternating }
   digits = word.strip_prefix(sign) else word
