@@ -40,9 +40,15 @@ pub fn learn(captures: [Capture], tolerance: Tolerance) -> Button {
     }
   }
 
+  claim if succeeds { result.divides(captures) }
+
   code = propose(captures, tolerance)
   var accepted = List<Capture>(), strays = List<Stray>()
-  for capture in captures {
+  for done, capture in captures {
+    invariant accepted == captures[..done].filter(earlier => code.replays(earlier, tolerance))
+    invariant strays.map(stray => stray.capture)
+      == captures[..done].filter(earlier => not code.replays(earlier, tolerance))
+
     if code.mismatch(capture, tolerance) is some(mismatch) {
       strays.push(Stray { capture, mismatch })
     } else {
@@ -53,6 +59,14 @@ pub fn learn(captures: [Capture], tolerance: Tolerance) -> Button {
   if accepted.size <= strays.size { panic("a code replays the captures that it was made from") }
 
   Button { tolerance, code, accepted, strays }
+}
+
+// The accepted captures are just those that the code replays, and the strays are all the rest.
+pub spec fn Button.divides(self, captures: [Capture]) -> Bool {
+  @accepted.size + @strays.size == captures.size
+    and @accepted == captures.filter(capture => @code.replays(capture, @tolerance))
+    and @strays.map(stray => stray.capture)
+      == captures.filter(capture => not @code.replays(capture, @tolerance))
 }
 
 // Whether this button's code would do for every accepted capture of the other. That suggests a

@@ -4,6 +4,7 @@ import io
 import system
 import ./comparison { compare }
 import ./packing { Problem, pack }
+import ./promises { is_packed_from }
 import ./pulses { Tolerance }
 import ./report
 
@@ -17,6 +18,15 @@ claim before io.save(_, bytes, _) {
   any cli.read<Options>(_, _, _, _, _) returned options {
     bytes.size <= options.memory and any pack(_, tolerance, _) returned packing {
       packing.file == bytes and tolerance == options.tolerance
+    }
+  }
+}
+
+// It goes to --out, and keeps the spec's rules for the text that was read from CAPTURES.
+claim before io.save(to, bytes, _) {
+  any cli.read<Options>(_, _, _, _, _) returned options {
+    to == options.out.path() and any io.read_text(from, _) returned text {
+      from == options.captures.path() and is_packed_from(bytes, text.lines(), options.tolerance)
     }
   }
 }
@@ -50,6 +60,10 @@ fn read_captures(options: Options) -> Text {
 }
 
 fn run(options: Options) {
+  // Success means that the file was saved, and a refusal that it wasn't touched.
+  claim if succeeds { io.save returned _ }
+  claim if fails :not_packed(_) or fails :not_read(_) { io.save never called }
+
   packing = pack(read_captures(options), options.tolerance, options.memory) catch Problem(problem) {
     fail Failure.not_packed(report.explain(problem, options.memory))
   }

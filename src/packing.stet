@@ -2,8 +2,9 @@
 import ./button_file { NoRoom, encode }
 import ./buttons { Button, Refusal, learn }
 import ./captures { BadLine, parse }
+import ./captures_file { button_names, presses_of }
 import ./controller { record_start }
-import ./promises { keeps_promises, stored_button_keeps_promises }
+import ./promises { is_packed_from, is_true_account, keeps_promises, stored_button_keeps_promises }
 import ./pulses { Tolerance }
 
 pub data NamedButton { name: Text, button: Button }
@@ -17,19 +18,23 @@ pub type Problem = bad_line(BadLine) | no_captures | refused(List<Refused>) | no
 
 pub fn pack(text: Str, tolerance: Tolerance, memory: Size) -> Packing {
   claim if succeeds { result.file.size <= memory }
-  claim if succeeds {
-    every number, named in result.buttons {
-      keeps_promises(result.file, record_start(result.file, number), named.button, tolerance)
-    }
-  }
+  claim if succeeds { is_packed_from(result.file, text.lines(), tolerance) }
+  claim if succeeds { result.accounts_for(text.lines(), tolerance) }
 
   heard = parse(text) catch e { fail Problem.bad_line(e) }
   if heard.is_empty() { fail Problem.no_captures }
 
   // Leaving a button out would renumber the later ones, so one refusal stops the whole file.
   var buttons = List<NamedButton>(), refused = List<Refused>()
-  for presses in heard {
-    invariant every named in buttons { named.button.tolerance == tolerance }
+  for done, presses in heard {
+    invariant buttons.size + refused.size == done
+    invariant if refused.is_empty() {
+      every number, named in buttons {
+        named.name == heard[number].name
+          and named.button.tolerance == tolerance
+          and named.button.divides(heard[number].captures)
+      }
+    }
 
     button = learn(presses.captures, tolerance) catch refusal {
       refused.push(Refused { name: presses.name, capture_count: presses.captures.size, refusal })
@@ -44,10 +49,42 @@ pub fn pack(text: Str, tolerance: Tolerance, memory: Size) -> Packing {
   codes = buttons.map(named => named.button.code)
   file = encode(codes, memory) catch e { fail Problem.no_room(e) }
   prove every number, named in buttons {
-    keeps_promises(file, record_start(file, number), named.button, tolerance)
+    keeps_promises(
+      file,
+      record_start(file, number),
+      presses_of(text.lines(), named.name),
+      tolerance,
+    )
+      and is_true_account(
+        named.button,
+        file,
+        record_start(file, number),
+        presses_of(text.lines(), named.name),
+        tolerance,
+      )
   } by {
-    stored_button_keeps_promises(file, record_start(file, number), named.button)
+    stored_button_keeps_promises(
+      file,
+      record_start(file, number),
+      named.button,
+      heard[number].captures,
+    )
   }
 
   Packing { buttons, file }
+}
+
+// Each button is listed under its own name and number, with the lines that its record accepts and
+// rejects.
+spec fn Packing.accounts_for(self, lines: [Str], tolerance: Int) -> Bool {
+  @buttons.size == button_names(lines).size and every number, named in @buttons {
+    named.name.bytes == button_names(lines)[number]
+      and is_true_account(
+        named.button,
+        @file,
+        record_start(@file, number),
+        presses_of(lines, named.name),
+        tolerance,
+      )
+  }
 }

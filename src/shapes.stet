@@ -29,7 +29,7 @@ pub fn Shape.allows(self, pulse_count: Size) -> Bool {
 }
 
 // An off that ends a frame.
-spec fn is_gap(pulses: [Micros], at: Int) -> Bool {
+spec fn is_gap(pulses: [Int], at: Int) -> Bool {
   0 <= at < pulses.size
     and at % 2 == 1
     and pulses[at] >= 6000
@@ -38,7 +38,7 @@ spec fn is_gap(pulses: [Micros], at: Int) -> Bool {
 
 // Whether the pulses are evidence for this split. If nothing repeats, they're just the opening.
 // Otherwise both parts are whole frames, and the repeat is heard twice, but for its last gap.
-pub spec fn shows_split(pulses: [Micros], opening: Int, repeat: Int) -> Bool {
+pub spec fn shows_split(pulses: [Int], opening: Int, repeat: Int) -> Bool {
   if repeat == 0 { return pulses.size == opening }
   (opening == 0 or is_gap(pulses, opening - 1))
     and is_gap(pulses, opening + repeat - 1)
