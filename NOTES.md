@@ -5,6 +5,9 @@
   pulse, since long gaps wander more than short flashes do. So "beyond twice the tolerance" means
   that two pulses differ by more than both of their allowances together, which is twice the
   percentage of their average.
+- **Are two buttons different if one only sends its repeating part more times?** They aren't taken to
+  be, since that can't be told from a longer hold. They may get the same code, with a warning. A
+  different number of pulses does count as a difference if either button doesn't repeat.
 - **What are the real controller's format and memory?** The spec gives neither. The format is the one
   in legacy/ircode.h, and the memory is 1,024 bytes unless `--memory` says otherwise.
 - **Should a quick tap send the repeating part a least number of times?** Some Sony devices want three

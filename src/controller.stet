@@ -24,13 +24,18 @@ pub spec fn record_end(file: [u8], start: Int) -> Int {
   start + 5 + 3 * byte(file, start) + (opening(file, start) + repeat(file, start) + 1) / 2
 }
 
+// The stored place that a held button sends as pulse `at`.
+pub spec fn place_sent(file: [u8], start: Int, at: Int) -> Int {
+  once = opening(file, start)
+  round = repeat(file, start)
+  if at < once or round == 0 { at } else { once + (at - once) % round }
+}
+
 // Pulse `at` of a button that's held for ever: positive for on, negative for off, and 0 if the
 // button has stopped by then.
 pub spec fn sends(file: [u8], start: Int, at: Int) -> Int {
-  once = opening(file, start)
-  round = repeat(file, start)
-  if at >= once and round == 0 { return 0 }
-  place = if at < once { at } else { once + (at - once) % round }
+  if at >= opening(file, start) and repeat(file, start) == 0 { return 0 }
+  place = place_sent(file, start, at)
   micros = length(file, start, reference(file, start, place))
   if place % 2 == 0 { micros } else { -micros }
 }

@@ -3,6 +3,7 @@ import cli
 import io
 import system
 import ./comparison { compare }
+import ./distinct { keeps_buttons_apart }
 import ./packing { Problem, pack }
 import ./promises { is_packed_from }
 import ./pulses { Tolerance }
@@ -26,7 +27,9 @@ claim before io.save(_, bytes, _) {
 claim before io.save(to, bytes, _) {
   any cli.read<Options>(_, _, _, _, _) returned options {
     to == options.out.path() and any io.read_text(from, _) returned text {
-      from == options.captures.path() and is_packed_from(bytes, text.lines(), options.tolerance)
+      from == options.captures.path()
+        and is_packed_from(bytes, text.lines(), options.tolerance)
+        and keeps_buttons_apart(bytes, text.lines(), options.tolerance)
     }
   }
 }

@@ -57,6 +57,10 @@ test "buttons that the tolerance can't tell apart get a warning" with scenarios 
     warnings = run_command("in -o out").stdout.lines().filter(line => line.starts_with("Warning"))
     expect warnings == ["Warning: down can't be told from up at this tolerance."]
     expect not run_command("in -o out -t 10").stdout.contains("Warning")
+
+    frame = " 500 500 1500 9000"
+    write_file("in", "twice:{frame.repeat(2)}\nthrice:{frame.repeat(3)}\n")
+    expect run_command("in -o out").stdout.contains("Warning: thrice can't be told from twice")
   })
 }
 

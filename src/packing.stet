@@ -4,6 +4,7 @@ import ./buttons { Button, Refusal, learn }
 import ./captures { BadLine, parse }
 import ./captures_file { button_names, presses_of }
 import ./controller { record_start }
+import ./distinct { different_buttons_get_different_codes, keeps_buttons_apart }
 import ./promises { is_packed_from, is_true_account, keeps_promises, stored_button_keeps_promises }
 import ./pulses { Tolerance }
 
@@ -19,6 +20,7 @@ pub type Problem = bad_line(BadLine) | no_captures | refused(List<Refused>) | no
 pub fn pack(text: Str, tolerance: Tolerance, memory: Size) -> Packing {
   claim if succeeds { result.file.size <= memory }
   claim if succeeds { is_packed_from(result.file, text.lines(), tolerance) }
+  claim if succeeds { keeps_buttons_apart(result.file, text.lines(), tolerance) }
   claim if succeeds { result.accounts_for(text.lines(), tolerance) }
 
   heard = parse(text) catch e { fail Problem.bad_line(e) }
@@ -71,6 +73,7 @@ pub fn pack(text: Str, tolerance: Tolerance, memory: Size) -> Packing {
     )
   }
 
+  proof different_buttons_get_different_codes(file, text.lines(), tolerance)
   Packing { buttons, file }
 }
 

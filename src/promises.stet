@@ -19,9 +19,8 @@ pub spec fn is_one_press(file: [u8], start: Int, pulse_count: Int) -> Bool {
 // One press of the record at `start` sends each of the pulses, to within the tolerance.
 pub spec fn replays(file: [u8], start: Int, pulses: [Int], tolerance: Int) -> Bool {
   is_one_press(file, start, pulses.size) and every at, captured in pulses {
-    (100 - tolerance) * captured
-      <= 100 * sends(file, start, at).abs()
-      <= (100 + tolerance) * captured
+    sent = sends(file, start, at).abs()
+    sent > 0 and (100 - tolerance) * captured <= 100 * sent <= (100 + tolerance) * captured
   }
 }
 
@@ -43,9 +42,15 @@ pub spec fn rejected(file: [u8], start: Int, presses: [Press], tolerance: Int) -
   presses.filter(press => not replays(file, start, press.pulses, tolerance))
 }
 
+// A record that repeats never stops while the button is held.
+pub spec fn goes_on_if_it_repeats(file: [u8], start: Int) -> Bool {
+  repeat(file, start) == 0 or every at: Size { sends(file, start, at) != 0 }
+}
+
 // The record replays most of the presses, and one of those is evidence for its opening and repeat.
 pub spec fn keeps_promises(file: [u8], start: Int, presses: [Press], tolerance: Int) -> Bool {
   alternates(file, start)
+    and goes_on_if_it_repeats(file, start)
     and 2 * accepted(file, start, presses, tolerance).size > presses.size
     and any press in accepted(file, start, presses, tolerance) {
       shows_split(press.pulses, opening(file, start), repeat(file, start))
@@ -119,22 +124,4 @@ proof fn record_replays_what_its_code_does(
   claim replays(file, start, capture.pulses, tolerance) == code.replays(capture, tolerance)
 
   prove every at: Size { sends(file, start, at).abs() == (code.pulse(at) else 0) }
-}
-
-// If two buttons' captures differ anywhere by more than twice the tolerance, as a share of the two
-// pulses' average, then the controller sends different pulses there. So their codes aren't the
-// same.
-pub proof fn different_buttons_are_sent_differently(
-  file: [u8],
-  starts: (Int, Int),
-  captures: (Capture, Capture),
-  tolerance: Int,
-  at: Size,
-) {
-  require replays(file, starts.0, captures.0.pulses, tolerance)
-  require replays(file, starts.1, captures.1.pulses, tolerance)
-  require at < captures.0.pulses.size and at < captures.1.pulses.size
-  require 100 * (captures.0.pulses[at] - captures.1.pulses[at]).abs()
-    > tolerance * (captures.0.pulses[at] + captures.1.pulses[at])
-  claim sends(file, starts.0, at) != sends(file, starts.1, at)
 }

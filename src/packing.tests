@@ -1,0 +1,30 @@
+// These tests replay the packed file through the real C expander.
+import ./legacy { Legacy }
+
+fn held(text: Str, number: u8) -> List<i32> { Legacy.expand(pack(text, 20, 1024).file, number, 1) }
+
+test "a button that's the start of another gets a code of its own" {
+  text = "short: 500 500 500\nlong: 500 500 500 500 500"
+  expect held(text, 0) == [500, -500, 500]
+  expect held(text, 1) == [500, -500, 500, -500, 500]
+}
+
+test "a button that's one frame of a repeating button stops after it" {
+  frame = " 500 500 1500 9000"
+  text = "once:{frame}\nheld:{frame.repeat(2)}"
+  expect held(text, 0) == [500, -500, 1500]
+  expect held(text, 1) == [500, -500, 1500, -9000, 500, -500, 1500, -9000]
+}
+
+test "a difference that comes after the other button's capture has ended is kept" {
+  frames = " 500 500 1500 9000".repeat(2)
+  text = "same:{frames}\nchanges:{frames} 500 500 3000"
+  expect held(text, 0) == [500, -500, 1500, -9000, 500, -500, 1500, -9000]
+  expect held(text, 1) == held(text, 0) + [500, -500, 3000]
+}
+
+test "buttons that are only held for different times get the same code" {
+  frame = " 500 500 1500 9000"
+  text = "twice:{frame.repeat(2)}\nthrice:{frame.repeat(3)}"
+  expect held(text, 0) == held(text, 1)
+}
