@@ -1,4 +1,5 @@
 import random
+import ./buttons { learn }
 import ./pulses { Micros }
 import ./remotes { nec, noisy, numbered, press, share_a_length, sony }
 
@@ -112,6 +113,21 @@ test "the group is as large as the best of every group" (seed: u64) {
       == best_of_every_group(presses, tolerance)
     expect agree_in(consensus.shape, members, tolerance)
     expect members.any(pulses => find_shape(pulses, tolerance) == consensus.shape)
+  }
+}
+
+test "a button is refused just when no group is a majority, and else accepts the largest" (
+  seed: u64,
+) {
+  var rng = random.new(seed)
+  for tolerance in [10, 15, 20, 25] {
+    presses = borderline_presses(edit rng)
+    (most, _) = best_of_every_group(presses, tolerance)
+    if 2 * most > presses.size {
+      expect learn(numbered(presses), tolerance).accepted.size == most
+    } else {
+      expect learn(numbered(presses), tolerance) fails :no_majority(most)
+    }
   }
 }
 
