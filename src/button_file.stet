@@ -31,6 +31,8 @@ pub fn encode(codes: [Code], memory: Size) -> List<u8> {
     spec before = file
     bytes = record(code)
     file.extend(bytes)
+
+    // Adding a record leaves the earlier ones as they were.
     prove every number in 0..done {
       holds(file, 1 + size_of_records(codes[..number]), codes[number])
     } by {

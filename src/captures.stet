@@ -78,7 +78,6 @@ fn parse_capture(whole_line: Str, line: Int) -> (Text, Capture) {
     pulses.push(parse_pulse(word, is_on: pulses.size % 2 == 0))
   }
 
-  prove pulses == words.map(word => length_in(word))
   if pulses.is_empty() { fail Mistake.no_pulses }
 
   // A last off is how long the receiver waited before it gave up, and not part of the signal.

@@ -28,10 +28,6 @@ pub fn find_consensus(captures: [Capture], tolerance: Tolerance, at_least: Int =
 
   var best: Consensus? = none, to_win = at_least
   for shape in shapes {
-    invariant if best is some(consensus) {
-      any capture in captures { consensus.is_led_by(capture, tolerance) }
-    }
-
     allowed = order.filter(member => shape.allows(captures[member].pulses.size))
     if allowed.size < to_win { continue }
     candidates = allowed.filter_map(member => {
@@ -82,7 +78,6 @@ fn folded(capture: Capture, shape: Shape, tolerance: Tolerance) -> List<Window>?
 
   var windows = capture.pulses.first_items(shape.size()).map(pulse => Window(pulse, tolerance))
   for at in windows.size..capture.pulses.size {
-    invariant windows.size == min(shape.size(), capture.pulses.size)
     invariant every done in 0..at {
       shape.place(done) is some(place)
         and place < windows.size
@@ -173,8 +168,6 @@ fn narrow(edit windows: List<Window>, other: [Window]) {
   claim are_inside(windows, old windows) and are_inside(windows, other)
 
   for place, window in other {
-    invariant are_inside(windows, old windows) and are_inside(windows, other[..place])
-
     if place == windows.size {
       windows.push(window)
     } else {

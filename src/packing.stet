@@ -73,6 +73,7 @@ pub fn pack(text: Str, tolerance: Tolerance, memory: Size) -> Packing {
     )
   }
 
+  // One signal can't be within the tolerance of two presses that differ by twice as much.
   proof different_buttons_get_different_codes(file, text.lines(), tolerance)
   Packing { buttons, file }
 }

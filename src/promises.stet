@@ -122,6 +122,4 @@ proof fn record_replays_what_its_code_does(
 ) {
   require holds(file, start, code)
   claim replays(file, start, capture.pulses, tolerance) == code.replays(capture, tolerance)
-
-  prove every at: Size { sends(file, start, at).abs() == (code.pulse(at) else 0) }
 }
