@@ -28,28 +28,54 @@ is the furthest that any replayed pulse is from an accepted capture.
 It exits with 1 if the captures are malformed or can't be packed, 2 for a wrong option or a file that
 can't be read, and 3 if the button file or the report can't be written.
 
+The search for the largest group of captures is exact, and has no limit on its time. It's slowest when
+the noise is about as wide as the tolerance. In trials of that, 500 captures of one button took 0.2 s
+and 1,000 took 2 s, but more could take far longer.
+
 The old packer and expander are in legacy/, and legacy/ircode.h describes the file. They run in a
 sandbox.
 
 ## What's proved
-These are proved of the bytes that are saved, as read by a description of the format
-(src/controller.stet):
-- Every pulse of every accepted capture is replayed within the tolerance.
+These are proved of the bytes that are saved to `--out`, against the text that was read from CAPTURES.
+The proofs read each file by a description of its own (src/controller.stet and src/captures_file.stet),
+and the rules are in src/promises.stet and src/distinct.stet.
+- The file has a button for each name, numbered in the order that they're first named, and no others.
+- Each line with a button's name is either accepted or listed as a stray, and no other line is. The
+  accepted ones are just those that one press of the saved button replays, with every pulse within
+  the tolerance.
 - A replay begins with on, and on and off strictly alternate, however long the button is held.
-- If accepted captures of two buttons differ at some pulse by more than twice the tolerance, as a share
-  of those two pulses' average, the buttons are replayed differently there.
+- A button's opening and repeating part are whole frames of an accepted capture, which has that part
+  twice. Each accepted capture follows it to its own end. A button that doesn't repeat has as many
+  pulses as each of its accepted captures.
+- Two buttons are replayed differently if accepted captures of them differ, in any of these ways:
+  - at some pulse, by more than twice the tolerance, as a share of the two pulses' average;
+  - in their number of pulses, if either button doesn't repeat;
+  - by that much between any rounds of a repeating part, so also after the shorter capture has ended.
 - The file is never larger than the memory.
 
-It's also proved that each of a button's captures is either accepted or listed as a stray, and that a
-stray is never one that the code replays within the tolerance.
+It's also proved that nothing is saved if the captures can't be read or packed, and that otherwise the
+run either saves the file or fails.
+
+The proofs stop there. They don't say that good captures are ever packed, that a repeat is found
+where there is one, or what the report prints. Buttons that differ only in how many times they repeat
+can get the same code.
 
 ## What's checked on every run
-- More than half of a button's captures are accepted, and one of them has every stored pulse.
+- More than half of a button's captures are accepted.
 - Before the file is saved, the real C expander replays each button, alternating and within the
   tolerance.
 
 ## What's only tested
-Reading the captures and handing each button its own, finding the largest group of them that agree,
-finding the repeating part, using as few lengths as possible, the report, the C code, and that a
-failure or a power cut leaves the old file or the new one. The tests' captures are made up from the
-NEC, Sony and JVC timings, and none came from a real receiver.
+- That the largest group of captures that agree is found, and a button is only refused for want of a
+  majority if it has none. That's compared with trying every group of up to eight captures, and with
+  the same lines in another order.
+- That the smallest opening and repeat are found, which is compared with trying every split, and that
+  one hold among taps sets the repeat.
+- That as few lengths as possible are used, which is compared with trying every set of small lengths.
+- Which lines are refused as malformed, and the exit codes.
+- The report, including that it names every stray and why, and warns of buttons that look alike.
+- The C code, and that it reads the file as src/controller.stet says.
+- That a failure or a power cut during the save leaves the old file or the new one.
+
+The tests' captures are made up, mostly from the NEC, Sony and JVC timings, and none came from a real
+receiver.
