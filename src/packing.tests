@@ -1,5 +1,7 @@
 // These tests replay the packed file through the real C expander.
 import ./legacy { Legacy }
+import ./pulses { Micros }
+import ./remotes { captures_text, dish, pioneer }
 
 fn held(text: Str, number: u8) -> List<i32> { Legacy.expand(pack(text, 20, 1024).file, number, 1) }
 
@@ -27,4 +29,18 @@ test "buttons that are only held for different times get the same code" {
   frame = " 500 500 1500 9000"
   text = "twice:{frame.repeat(2)}\nthrice:{frame.repeat(3)}"
   expect held(text, 0) == held(text, 1)
+}
+
+// What the controller sends for a tap of a button with these captures, less its last gap.
+fn tapped(presses: [List<Micros>]) -> List<Int> {
+  sent = Legacy.expand(pack(captures_text("a", presses), 10, 1024).file, 0, 0)
+  sent[..sent.size - 1].map(pulse => Int(pulse).abs())
+}
+
+test "a tap sends the command, even if that's only in the repeating part" {
+  command = u8(each(1, 2, 63))
+  expect tapped([dish(command, 4), dish(command, 4), dish(command, 9)]) == dish(command, 1)
+  expect tapped([dish(command, 2)]) == dish(command, 1)
+  expect tapped([pioneer(command, 1), pioneer(command, 1), pioneer(command, 5)])
+    == pioneer(command, 1)
 }

@@ -39,6 +39,17 @@ pub fn jvc_frame(command: u8) -> List<Micros> {
   frame
 }
 
+// Dish Network opens with one flash and a gap, and then repeats the 34 pulses of the command.
+pub fn dish(command: u8, rounds: Int) -> List<Micros> {
+  mark: List<Micros> = [400, 6100]
+  press(mark, bits(Int(command), 16, [400, 2800], [400, 1700]) + mark, rounds)
+}
+
+// Some Pioneer buttons open with a frame that they all share, and then repeat one of their own.
+pub fn pioneer(command: u8, rounds: Int) -> List<Micros> {
+  press(nec_frame(155), nec_frame(command), rounds)
+}
+
 // What a receiver hears, which stops at the last on.
 pub fn press(opening: [Micros], repeat: [Micros], rounds: Int) -> List<Micros> {
   var pulses = copy opening
