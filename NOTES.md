@@ -40,6 +40,9 @@
   round, so that a message of several frames isn't cut at a gap inside it.
 - Of the splits that those rules allow, the one that stores fewest pulses is taken, and then the one
   with the shorter repeat.
+- A tap sends only the opening, which on some remotes is a lead-in that every button shares. So the
+  first round is added to the opening, unless an accepted capture stops before that round ends, the
+  opening already ends with it, or it's only two flashes, like NEC's "still held".
 - A capture of a repeating button may stop anywhere after one tap. Captures of a button that doesn't
   repeat have to have the same number of pulses.
 - A button gets as few lengths as the tolerance allows, each as near to its group's average as it can

@@ -4,7 +4,7 @@ import ./codes { Code, Mismatch, max_pulses }
 import ./consensus { find_consensus }
 import ./grouping { group }
 import ./pulses { Capture, Tolerance }
-import ./shapes { shows_split }
+import ./shapes { shows_shape, shows_split }
 
 pub data Stray { capture: Capture, mismatch: Mismatch }
 
@@ -17,11 +17,15 @@ pub type Button {
   claim every capture in @accepted { @code.replays(capture, @tolerance) }
   claim every stray in @strays { not @code.replays(stray.capture, @tolerance) }
   claim @accepted.size > @strays.size
-  // No stored pulse is made up.
-  claim any capture in @accepted { capture.pulses.size >= @code.shape.size() }
+  // No stored pulse is made up, though the last gap may only have been heard a round earlier.
+  claim any capture in @accepted { capture.pulses.size >= @code.shape.size() - 1 }
   // Nor is the repeat.
   claim any capture in @accepted {
-    shows_split(capture.pulses, @code.shape.opening, @code.shape.repeat)
+    shows_shape(capture.pulses, @code.shape.opening, @code.shape.repeat)
+  }
+  // A tap only leaves out what may be the command if the remote was heard to.
+  claim if @code.may_hide_command() {
+    any capture in @accepted { capture.pulses.size < @code.shape.size() - 1 }
   }
 
 // Among more captures than this, it can take very long to find the largest minority, so a refusal
@@ -42,7 +46,7 @@ pub fn learn(captures: [Capture], tolerance: Tolerance) -> Button {
 
   claim if succeeds { result.divides(captures) }
 
-  code = propose(captures, tolerance)
+  code = with_whole_tap(propose(captures, tolerance), captures, tolerance)
   var accepted = List<Capture>(), strays = List<Stray>()
   for done, capture in captures {
     invariant accepted == captures[..done].filter(earlier => code.replays(earlier, tolerance))
@@ -93,4 +97,17 @@ fn propose(captures: [Capture], tolerance: Tolerance) -> Code {
   if shape.size() > max_pulses { fail Refusal.too_many_pulses(shape.size()) }
   grouping = group(consensus.windows) catch e { fail Refusal.too_many_lengths(e.needed) }
   Code { shape, lengths: grouping.lengths, references: grouping.references }
+}
+
+// The controller sends only the opening for a tap, which is right if the remote ever stops there.
+// Otherwise that may be just a lead-in that all of its buttons share, so a round is added to it.
+fn with_whole_tap(take code: Code, captures: [Capture], tolerance: Tolerance) -> Code {
+  stops_sooner = captures.any(capture => {
+    capture.pulses.size < code.shape.size() - 1 and code.mismatch(capture, tolerance) is none
+  })
+
+  if stops_sooner or not code.may_hide_command() { return code }
+  size = code.shape.size() + code.shape.repeat
+  if size > max_pulses { fail Refusal.too_many_pulses(size) }
+  code.with_round_in_opening()
 }

@@ -1,6 +1,6 @@
 import random
 import ./pulses { Micros }
-import ./remotes { nec, noisy, numbered, press, sony }
+import ./remotes { jvc_frame, nec, noisy, numbered, press, sony }
 import ./shapes { Shape }
 
 test "noise averages out" {
@@ -48,6 +48,25 @@ test "a code that the format can't hold is refused" {
     17
   )
   expect learn(numbered([List<Micros>.filled(65_537, 500)]), 0) fails :too_many_pulses(65_537)
+}
+
+test "an opening that has the command gets no round added, even if every capture is a hold" {
+  expect learn(numbered([nec(7, 3)]), 20).code.shape == Shape { opening: 68, repeat: 4 }
+
+  var first = [8400, 4200] + jvc_frame(7)
+  first[35] = 12_000
+  jvc = press(first, jvc_frame(7), 3)
+  expect learn(numbered([jvc]), 20).code.shape == Shape { opening: 36, repeat: 34 }
+}
+
+fn code_with_opening(opening: Size) -> Code {
+  references = List<Size>.filled_by(opening + 6, at => if at < opening { 0 } else { 1 })
+  Code { shape: Shape { opening, repeat: 6 }, lengths: [500, 1500], references }
+}
+
+test "the round that's added to an opening counts toward the format's limit" {
+  expect with_whole_tap(code_with_opening(65_522), [], 20).shape.size() == 65_534
+  expect with_whole_tap(code_with_opening(65_524), [], 20) fails :too_many_pulses(65_536)
 }
 
 // With so few lengths, captures often agree or repeat by chance.
@@ -127,7 +146,9 @@ test "a capture of a repeating button may stop anywhere after one tap, but not b
   for size in 1..=hold.size by 2 {
     presses: List<List<Micros>> = [hold, hold, copy hold[..size]]
     button = learn(shuffled(presses, edit rng), 20)
-    expect button.code.shape == Shape { opening: opening.size, repeat: repeat.size }
+    stops_sooner = tap_size <= size < opening.size + repeat.size - 1
+    added = if opening.is_empty() or repeat.size == 4 or stops_sooner { 0 } else { repeat.size }
+    expect button.code.shape == Shape { opening: opening.size + added, repeat: repeat.size }
     expect button.strays.map(stray => stray.capture.pulses.size)
       == if size < tap_size { [size] } else { [] }
 

@@ -14,6 +14,29 @@ pub data Code { shape: Shape, lengths: List<Micros>, references: List<Size> }
 // Returns pulse `at` of a button that's held for ever, or none if it has stopped by then.
 pub fn Code.pulse(self, at: Size) -> Micros? { @lengths[@references[try @shape.place(at)]] }
 
+// Whether the command may be in the repeating part, and not in what a tap sends. Two flashes can
+// only say "still held", and many remotes' openings already end with a round, but for its gap.
+pub fn Code.may_hide_command(self) -> Bool {
+  Shape { opening, repeat } = @shape
+  if opening == 0 or repeat <= 4 { return false }
+  opening < repeat
+    or any at in opening..opening + repeat - 1 { @references[at - repeat] != @references[at] }
+}
+
+// The same signal, with the first round as part of the opening, so that a tap sends it too.
+pub fn Code.with_round_in_opening(self) -> Code {
+  require @shape.repeat > 0, @shape.size() + @shape.repeat <= max_pulses
+  claim result.shape == Shape { opening: @shape.size(), repeat: @shape.repeat }
+  claim not result.may_hide_command()
+  claim every at: Size { result.pulse(at) == @pulse(at) }
+
+  Code {
+    shape: Shape { opening: @shape.size(), repeat: @shape.repeat },
+    lengths: @lengths,
+    references: @references + @references[@shape.opening..],
+  }
+}
+
 pub type Mismatch = differs(at: Size, captured: Micros, replayed: Micros) | too_long | too_short
 
 // Says why the code doesn't replay this capture, or returns none if it does.

@@ -6,7 +6,7 @@ import ./captures_file { Press, button_names, presses_of }
 import ./codes { Code }
 import ./controller { byte, opening, record_start, repeat, sends }
 import ./pulses { Capture, Tolerance }
-import ./shapes { shows_split }
+import ./shapes { shows_shape }
 
 // A press is the whole of a button that doesn't repeat, or else at least a tap, less its last gap.
 pub spec fn is_one_press(file: [u8], start: Int, pulse_count: Int) -> Bool {
@@ -67,7 +67,7 @@ pub spec fn keeps_promises(file: [u8], start: Int, presses: [Press], tolerance: 
     and tap_sends_the_command(file, start, accepted(file, start, presses, tolerance))
     and 2 * accepted(file, start, presses, tolerance).size > presses.size
     and any press in accepted(file, start, presses, tolerance) {
-      shows_split(press.pulses, opening(file, start), repeat(file, start))
+      shows_shape(press.pulses, opening(file, start), repeat(file, start))
     }
 }
 

@@ -45,6 +45,12 @@ pub spec fn shows_split(pulses: [Int], opening: Int, repeat: Int) -> Bool {
     and pulses.size >= opening + 2 * repeat - 1
 }
 
+// The same for a stored shape, whose opening may have taken in the first round.
+pub spec fn shows_shape(pulses: [Int], opening: Int, repeat: Int) -> Bool {
+  shows_split(pulses, opening, repeat)
+    or (opening > repeat and shows_split(pulses, opening - repeat, repeat))
+}
+
 // Finds the smallest shape for one capture. A part only counts as repeating if it's whole frames,
 // is heard twice, and goes on to the end. Otherwise a run of equal bits would pass for a repeat.
 pub fn find_shape(pulses: [Micros], tolerance: Tolerance) -> Shape {
