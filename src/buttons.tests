@@ -157,3 +157,12 @@ test "a capture of a repeating button may stop anywhere after one tap, but not b
       == if size < tap_size { [Mismatch.too_short] } else { [] }
   }
 }
+
+test "a capture with a glitch doesn't stop the button from repeating" {
+  var glitched = sony(21, 3)
+  glitched[27] = 560
+  glitched[53] = 870
+  button = learn(numbered([sony(21, 3), sony(21, 3), glitched]), 20)
+  expect button.code.shape == Shape { opening: 0, repeat: 26 }
+  expect button.strays.map(stray => stray.capture.line) == [3]
+}
