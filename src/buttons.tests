@@ -166,3 +166,25 @@ test "a capture with a glitch doesn't stop the button from repeating" {
   expect button.code.shape == Shape { opening: 0, repeat: 26 }
   expect button.strays.map(stray => stray.capture.line) == [3]
 }
+
+test "glitches in a minority don't change the shape that most holds have" (seed: u64) {
+  var rng = random.new(seed)
+  opening: List<Micros> = if rng.below(3) == 0 { [] } else { random_frame(9000, edit rng) }
+  repeat = random_frame(4000, edit rng)
+  most_rounds = 2 + rng.below(5)
+  var good: List<List<Micros>> = [press(opening, repeat, most_rounds)]
+  for _ in 0..1 + rng.below(3) {
+    good.push(press(opening, repeat, 2 + rng.below(most_rounds - 1)))
+  }
+
+  shape = learn(numbered(good), 20).code.shape
+
+  for _ in 0..10 {
+    glitched = List<List<Micros>>.filled_by(1 + rng.below(good.size - 1), _ => {
+      hold = press(opening, repeat, 2 + rng.below(most_rounds - 1))
+      hold.map(pulse => if rng.below(10) == 0 { pulse * (60 + rng.below(90)) / 100 } else { pulse })
+    })
+
+    expect learn(shuffled(good + glitched, edit rng), 20).code.shape == shape
+  }
+}
