@@ -29,6 +29,9 @@
 - The largest group of captures that agree is accepted, in whatever order the lines come. A group
   agrees if one code could replay them all, with the opening and repeat of one of them. Of two groups
   of the same size, the one that stores fewer pulses wins.
+- But a majority that repeats keeps its opening and repeat against a larger group that would store
+  more, if some capture fits both and has all that the larger group would store. The extra pulses
+  would only be more rounds, with a glitch in them.
 - A refusal says how many captures agree. Above 32 captures it only says that no more than half do.
 - A single capture is accepted as it is. A tie is refused, so a remote that flips a bit at each press,
   as RC-5 does, needs an odd number of captures, and the commoner form is stored.

@@ -12,7 +12,8 @@ pub data Consensus { shape: Shape, windows: List<Window>, members: List<Size> }
 data Candidate { member: Size, windows: List<Window>, may_lead: Bool }
 
 // Returns the largest group that agrees in the shape of one of its members, and of those the one
-// with the smallest shape. Returns none if it would have fewer than `at_least` members.
+// with the smallest shape. But a majority that repeats doesn't give way to a shape that only adds
+// noise to it. Returns none if the group would have fewer than `at_least` members.
 pub fn find_consensus(captures: [Capture], tolerance: Tolerance, at_least: Int = 1) -> Consensus? {
   claim if result is some(consensus) {
     any capture in captures { consensus.is_led_by(capture, tolerance) }
@@ -30,6 +31,10 @@ pub fn find_consensus(captures: [Capture], tolerance: Tolerance, at_least: Int =
   for shape in shapes {
     allowed = order.filter(member => shape.allows(captures[member].pulses.size))
     if allowed.size < to_win { continue }
+    if best is some(smaller) and 2 * smaller.members.size > captures.size {
+      if only_adds_noise(shape, smaller.shape, captures, tolerance) { continue }
+    }
+
     candidates = allowed.filter_map(member => {
       windows = try folded(captures[member], shape, tolerance)
       Candidate { member, windows, may_lead: own_shapes[member] == shape }
@@ -49,6 +54,21 @@ pub fn find_consensus(captures: [Capture], tolerance: Tolerance, at_least: Int =
   }
 
   best
+}
+
+// If a capture has all of the larger shape, and the smaller one's repeat replays it too, then what
+// the larger one stores besides is just more rounds, and they differ only by their noise.
+fn only_adds_noise(
+  larger: Shape,
+  smaller: Shape,
+  captures: [Capture],
+  tolerance: Tolerance,
+) -> Bool {
+  smaller.repeat > 0 and captures.any(capture => {
+    capture.pulses.size >= larger.size() - 1
+      and folded(capture, smaller, tolerance) is not none
+      and folded(capture, larger, tolerance) is not none
+  })
 }
 
 // The capture is evidence for the shape, and any code that keeps to the windows replays it.

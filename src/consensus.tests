@@ -75,22 +75,41 @@ fn agree_in(shape: Shape, presses: [List<Micros>], tolerance: Tolerance) -> Bool
   heard.all(pulses => share_a_length(pulses, tolerance))
 }
 
-// Tries every group, in the shape of each of its members. Returns the most members that agree, and
-// the fewest pulses that such a group has to store.
-fn best_of_every_group(presses: [List<Micros>], tolerance: Tolerance) -> (Int, Int) {
-  shapes = presses.map(pulses => find_shape(pulses, tolerance))
-  var best = (0, 0)
+// Tries every group that has one of the leaders in it. Returns the most members that agree.
+fn most_agreeing(
+  shape: Shape,
+  presses: [List<Micros>],
+  is_leader: [Bool],
+  tolerance: Tolerance,
+) -> Int {
+  var most = 0
   for chosen in 1..1 << presses.size {
     members = List.filled_by(presses.size, at => at).filter(at => (chosen >> at) % 2 == 1)
-    if members.size < best.0 { continue }
-    for leader in members {
-      if agree_in(shapes[leader], members.map(at => presses[at]), tolerance) {
-        best = max(best, (members.size, -shapes[leader].size()))
-      }
+    if members.size <= most or not members.any(at => is_leader[at]) { continue }
+    if agree_in(shape, members.map(at => presses[at]), tolerance) { most = members.size }
+  }
+
+  most
+}
+
+// Tries every group, in the shape of each of its members. Returns how many members the winner has
+// by the rules in NOTES.md, and how many pulses it has to store.
+fn best_of_every_group(presses: [List<Micros>], tolerance: Tolerance) -> (Int, Int) {
+  shapes = presses.map(pulses => find_shape(pulses, tolerance))
+  var best_count = 0, best = shapes[0]
+  for shape in shapes.sorted_by(each_shape => (each_shape.size(), each_shape.opening)) {
+    count = most_agreeing(shape, presses, shapes.map(own => own == shape), tolerance)
+    fits_both = presses.filter(pulses => [best, shape].all(it => agree_in(it, [pulses], tolerance)))
+    is_settled = 2 * best_count > presses.size
+      and best.repeat > 0
+      and fits_both.any(pulses => pulses.size + 1 >= shape.size())
+    if count > best_count and not is_settled {
+      best_count = count
+      best = shape
     }
   }
 
-  (best.0, -best.1)
+  (best_count, best.size())
 }
 
 // Up to eight taps and holds of a tiny remote, with so much noise that only some pairs agree.
@@ -116,9 +135,7 @@ test "the group is as large as the best of every group" (seed: u64) {
   }
 }
 
-test "a button is refused just when no group is a majority, and else accepts the largest" (
-  seed: u64,
-) {
+test "a button is refused just when no group is a majority, and else accepts the best" (seed: u64) {
   var rng = random.new(seed)
   for tolerance in [10, 15, 20, 25] {
     presses = borderline_presses(edit rng)
