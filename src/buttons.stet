@@ -24,7 +24,7 @@ pub type Button {
     shows_shape(capture.pulses, @code.shape.opening, @code.shape.repeat)
   }
   // A tap only leaves out what may be the command if the remote was heard to.
-  claim if @code.may_hide_command() {
+  claim if @code.may_hide_command(@tolerance) {
     any capture in @accepted { capture.pulses.size < @code.shape.size() - 1 }
   }
 
@@ -106,7 +106,7 @@ fn with_whole_tap(take code: Code, captures: [Capture], tolerance: Tolerance) ->
     capture.pulses.size < code.shape.size() - 1 and code.mismatch(capture, tolerance) is none
   })
 
-  if stops_sooner or not code.may_hide_command() { return code }
+  if stops_sooner or not code.may_hide_command(tolerance) { return code }
   size = code.shape.size() + code.shape.repeat
   if size > max_pulses { fail Refusal.too_many_pulses(size) }
   code.with_round_in_opening()

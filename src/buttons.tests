@@ -188,3 +188,11 @@ test "glitches in a minority don't change the shape that most holds have" (seed:
     expect learn(shuffled(good + glitched, edit rng), 20).code.shape == shape
   }
 }
+
+test "noise that needs two lengths for one pulse doesn't get a round added to the opening" {
+  var hold = press([8400, 4200] + jvc_frame(7), jvc_frame(7), 3)
+  hold[2] = 420
+  hold[4] = 640
+  button = learn(numbered([hold]), 20)
+  expect button.code.shape == Shape { opening: 36, repeat: 34 }
+}

@@ -16,18 +16,21 @@ pub fn Code.pulse(self, at: Size) -> Micros? { @lengths[@references[try @shape.p
 
 // Whether the command may be in the repeating part, and not in what a tap sends. Two flashes can
 // only say "still held", and many remotes' openings already end with a round, but for its gap.
-pub fn Code.may_hide_command(self) -> Bool {
+pub fn Code.may_hide_command(self, tolerance: Tolerance) -> Bool {
   Shape { opening, repeat } = @shape
   if opening == 0 or repeat <= 4 { return false }
-  opening < repeat
-    or any at in opening..opening + repeat - 1 { @references[at - repeat] != @references[at] }
+  opening < repeat or any at in opening..opening + repeat - 1 {
+    earlier = @lengths[@references[at - repeat]]
+    later = @lengths[@references[at]]
+    100 * (earlier - later).abs() > tolerance * (earlier + later)
+  }
 }
 
 // The same signal, with the first round as part of the opening, so that a tap sends it too.
 pub fn Code.with_round_in_opening(self) -> Code {
   require @shape.repeat > 0, @shape.size() + @shape.repeat <= max_pulses
   claim result.shape == Shape { opening: @shape.size(), repeat: @shape.repeat }
-  claim not result.may_hide_command()
+  claim every tolerance: Tolerance { not result.may_hide_command(tolerance) }
   claim every at: Size { result.pulse(at) == @pulse(at) }
 
   Code {

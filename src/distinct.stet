@@ -2,12 +2,7 @@
 // and the bytes of the button file.
 import ./captures_file { button_names, presses_of }
 import ./controller { place_sent, record_start, repeat, sends }
-import ./promises { accepted, goes_on_if_it_repeats, is_packed_from, replays }
-
-// They differ by more than twice the tolerance, as a share of their average.
-spec fn are_far_apart(one: Int, other: Int, tolerance: Int) -> Bool {
-  100 * (one - other).abs() > tolerance * (one + other)
-}
+import ./promises { accepted, are_far_apart, goes_on_if_it_repeats, is_packed_from, replays }
 
 // Whether `other` is too unlike `own`, which is a press of the button at `start`, to be a shorter
 // or a longer hold of it.

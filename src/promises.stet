@@ -47,14 +47,28 @@ pub spec fn goes_on_if_it_repeats(file: [u8], start: Int) -> Bool {
   repeat(file, start) == 0 or every at: Size { sends(file, start, at) != 0 }
 }
 
+// They differ by more than twice the tolerance, as a share of their average.
+pub spec fn are_far_apart(one: Int, other: Int, tolerance: Int) -> Bool {
+  100 * (one - other).abs() > tolerance * (one + other)
+}
+
 // A tap leaves none of the command out. The repeating part can hold the command unless it's only
 // two flashes, so a tap ends with a round of it, or else the remote was heard to stop sooner.
-pub spec fn tap_sends_the_command(file: [u8], start: Int, presses: [Press]) -> Bool {
+pub spec fn tap_sends_the_command(
+  file: [u8],
+  start: Int,
+  presses: [Press],
+  tolerance: Int,
+) -> Bool {
   once = opening(file, start)
   round = repeat(file, start)
   ends_with_a_round = once == 0
     or (once >= round and every at in once..once + round - 1 {
-      sends(file, start, at - round) == sends(file, start, at)
+      not are_far_apart(
+        sends(file, start, at - round).abs(),
+        sends(file, start, at).abs(),
+        tolerance,
+      )
     })
 
   round <= 4 or ends_with_a_round or any press in presses { press.pulses.size < once + round - 1 }
@@ -64,7 +78,7 @@ pub spec fn tap_sends_the_command(file: [u8], start: Int, presses: [Press]) -> B
 pub spec fn keeps_promises(file: [u8], start: Int, presses: [Press], tolerance: Int) -> Bool {
   alternates(file, start)
     and goes_on_if_it_repeats(file, start)
-    and tap_sends_the_command(file, start, accepted(file, start, presses, tolerance))
+    and tap_sends_the_command(file, start, accepted(file, start, presses, tolerance), tolerance)
     and 2 * accepted(file, start, presses, tolerance).size > presses.size
     and any press in accepted(file, start, presses, tolerance) {
       shows_shape(press.pulses, opening(file, start), repeat(file, start))
