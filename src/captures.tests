@@ -42,3 +42,8 @@ test "any capture reads back as it was written" (capture: Capture) {
 
   expect pulses_of(line) == capture.pulses
 }
+
+test "a capture isn't taken for part of a name" {
+  expect parse("a: 500 500 500b: 900 900 900") fails BadLine { line: 1, .. }
+  expect parse("a: 5\na: +500 -500 +500  # taken at 12:30") fails BadLine { line: 2, .. }
+}
