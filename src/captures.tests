@@ -47,3 +47,24 @@ test "a capture isn't taken for part of a name" {
   expect parse("a: 500 500 500b: 900 900 900") fails BadLine { line: 1, .. }
   expect parse("a: 5\na: +500 -500 +500  # taken at 12:30") fails BadLine { line: 2, .. }
 }
+
+const sample_names: List<Text> = [
+  "a", "1", "channel 1 2", "16:9", "tv: 1", "tv: hdmi 1 2", "tv:a:b",
+]
+
+test "a name may have colons and numbers in it" {
+  name = each(sample_names)
+  expect parse("{name}: 5 5 5").map(button => button.name) == [name]
+}
+
+test "whatever follows a capture on its line, it never makes another button" (
+  before: Text,
+  after: Text,
+) {
+  name = each(sample_names)
+  line = name + each(": 500 1500 500", ":+500\t-1500 +500 -9000")
+  for rest in [before, "{before}: 30", "{before}:{after}: 30", "{name}: 5 5 5"] {
+    buttons = parse(line + rest.replace("\n", " ")) catch _ { continue }
+    expect buttons.map(button => button.name) == [name]
+  }
+}
