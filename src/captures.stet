@@ -7,6 +7,7 @@ pub data ButtonCaptures { name: Text, captures: List<Capture> }
 pub table Mistake  | message: Str {
   no_name          | "expected a button's name and a colon"
   unprintable_name | "the name has a control character in it"
+  capture_in_name  | "there's another colon after the pulses; is a line break missing?"
   no_pulses        | "the capture has no pulses"
   bad_length       | "a pulse has to be a whole number of microseconds, from 1 to 16777215"
   not_alternating  | "pulses have to begin with on (+), and alternate with off (-)"
@@ -69,6 +70,8 @@ fn parse_capture(whole_line: Str, line: Int) -> (Text, Capture) {
     if char.is_unsafe_to_print() { fail Mistake.unprintable_name }
   }
 
+  if has_capture(name) { fail Mistake.capture_in_name }
+
   var pulses = List<Micros>()
   spec words = numbers.bytes.word_list()
   for word in numbers.words() {
@@ -83,6 +86,15 @@ fn parse_capture(whole_line: Str, line: Int) -> (Text, Capture) {
   // A last off is how long the receiver waited before it gave up, and not part of the signal.
   if pulses.size % 2 == 0 { _ = pulses.pop() }
   (name, Capture { line, pulses })
+}
+
+// A name ends at the last colon, so that it can be "16:9". But if pulses follow an earlier colon,
+// the line is a capture that has run into a note or another line.
+fn has_capture(name: Str) -> Bool {
+  name.split(':').list()[1..].any(part => {
+    [first, second, ..] = part.words().list() else return false
+    first.to_int() is not none and second.to_int() is not none
+  })
 }
 
 fn parse_pulse(word: Str, is_on: Bool) -> Micros {
