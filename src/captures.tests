@@ -68,3 +68,8 @@ test "whatever follows a capture on its line, it never makes another button" (
     expect buttons.map(button => button.name) == [name]
   }
 }
+
+test "a byte order mark inside the file doesn't make another button" {
+  expect parse("\u{feff}a: 5\n\u{feff}a: 5") fails BadLine { line: 2, .. }
+  expect parse("a: 5\n\u{feff}# tolerance: 20") fails BadLine { line: 2, .. }
+}
