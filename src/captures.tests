@@ -73,3 +73,19 @@ test "a byte order mark inside the file doesn't make another button" {
   expect parse("\u{feff}a: 5\n\u{feff}a: 5") fails BadLine { line: 2, .. }
   expect parse("a: 5\n\u{feff}# tolerance: 20") fails BadLine { line: 2, .. }
 }
+
+const unseen: List<Text> = [" ", "\u{a0}", "\u{ad}", "\u{200b}", "\u{200d}", "\u{3000}", "\u{feff}"]
+
+test "names that look the same are never two buttons" {
+  (before, after) = each(("", "caf\u{e9} on"), ("caf\u{e9} ", "on"), ("caf\u{e9} on", ""))
+  other = each(unseen.map(char => before + char + after) + ["cafe\u{301} on", "caf\u{e9}\u{a0}on"])
+  for (first, second) in [(before + after, other), (other, before + after)] {
+    buttons = parse("# Lights\n{first}: 5\n{second}: 5") catch _ { continue }
+    expect buttons.size == 1
+  }
+}
+
+test "names that look different are different buttons" {
+  names = ["a", "A", "\u{e1}", "a b", "ab", "\u{2764}\u{fe0f}", "\u{645}\u{6cc}\u{200c}\u{631}"]
+  expect parse(names.map(name => "{name}: 5\n").join("").repeat(2)).size == names.size
+}
