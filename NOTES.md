@@ -28,6 +28,8 @@
 - Buttons are numbered in the order that they're first named. If one is refused, nothing is written.
 - A name ends at its line's last colon, so it may be `16:9`. If two numbers follow an earlier colon,
   the line is refused, since that's a capture that has run into a note or another line.
+- Names that differ only in their spaces, in invisible characters or in how an accent is encoded are
+  refused, and so is a name with a byte order mark. Names that differ in case are different buttons.
 - The largest group of captures that agree is accepted, in whatever order the lines come. A group
   agrees if one code could replay them all, with the opening and repeat of one of them. Of two groups
   of the same size, the one that stores fewer pulses wins.

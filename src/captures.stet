@@ -1,12 +1,16 @@
 // Reads the captures file, in which each line is one press, as in `power: +9000 -4500 +560`.
+import unicode
 import ./captures_file { Press, button_names, length_in, name_on, presses_of, pulses_on }
 import ./pulses { Capture, Micros }
+
+const byte_order_mark = '\u{feff}'
 
 pub data ButtonCaptures { name: Text, captures: List<Capture> }
 
 pub table Mistake  | message: Str {
   no_name          | "expected a button's name and a colon"
-  unprintable_name | "the name has a control character in it"
+  unprintable_name | "the name has a control character or a byte order mark in it"
+  lookalike_name   | "the name differs from an earlier one only in its spaces or in what can't be seen"
   capture_in_name  | "there's another colon after the pulses; is a line break missing?"
   no_pulses        | "the capture has no pulses"
   bad_length       | "a pulse has to be a whole number of microseconds, from 1 to 16777215"
@@ -19,7 +23,7 @@ pub data BadLine { line: Int, mistake: Mistake }
 pub fn parse(text: Str) -> List<ButtonCaptures> {
   claim if succeeds { is_read_from(result, text.lines()) }
 
-  var by_name = Map<Text, List<Capture>>()
+  var by_name = Map<Text, List<Capture>>(), looks = Set<Text>()
   lines = text.lines()
   for index, whole_line in lines {
     invariant by_name.entry_list().map(entry => entry.key.bytes) == button_names(lines[..index])
@@ -33,6 +37,10 @@ pub fn parse(text: Str) -> List<ButtonCaptures> {
 
     (name, capture) = parse_capture(whole_line, line) catch mistake {
       fail BadLine { line, mistake }
+    }
+
+    if not by_name.has(name) and not looks.add(look_of(name)) {
+      fail BadLine { line, mistake: :lookalike_name }
     }
 
     by_name.get_or_insert(name, []).push(capture)
@@ -67,7 +75,7 @@ fn parse_capture(whole_line: Str, line: Int) -> (Text, Capture) {
   name = label.trim()
   if name.is_empty() { fail Mistake.no_name }
   for char in name.chars {
-    if char.is_unsafe_to_print() { fail Mistake.unprintable_name }
+    if char.is_unsafe_to_print() or char == byte_order_mark { fail Mistake.unprintable_name }
   }
 
   if has_capture(name) { fail Mistake.capture_in_name }
@@ -86,6 +94,16 @@ fn parse_capture(whole_line: Str, line: Int) -> (Text, Capture) {
   // A last off is how long the receiver waited before it gave up, and not part of the signal.
   if pulses.size % 2 == 0 { _ = pulses.pop() }
   (name, Capture { line, pulses })
+}
+
+// What a reader sees of a name. Case is kept, since a remote with a keyboard has both "a" and "A".
+fn look_of(name: Str) -> Text {
+  var visible = ""
+  for char in name.chars {
+    if not unicode.is_default_ignorable(char) { visible.push_char(char) }
+  }
+
+  unicode.nfc(unicode.words(visible).join(" "))
 }
 
 // A name ends at the last colon, so that it can be "16:9". But if pulses follow an earlier colon,
