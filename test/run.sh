@@ -13,3 +13,16 @@ code=0
 test "$code" = 1
 test ! -e small
 grep -qF 'needs 17 bytes' error
+
+# If the button file goes to standard output, by any name, the report goes to standard error.
+for out in /dev/stdout /dev/fd/1; do
+  "$PROGRAM" captures --out "$out" --memory 17 2> report | cat > piped
+  cmp buttons piped
+  grep -qF 'Wrote 1 button in 17 of 17 bytes.' report
+done
+
+for out in /dev/stdout redirected; do
+  "$PROGRAM" captures --out "$out" --memory 17 2> report > redirected
+  cmp buttons redirected
+  grep -qF 'Wrote 1 button in 17 of 17 bytes.' report
+done
