@@ -25,6 +25,8 @@ The tolerance is a percentage of each captured pulse, and the memory is in bytes
 the defaults. `#` is the button's number in the file, `opening` and `repeat` count pulses, and an error
 is the furthest that any replayed pulse is from an accepted capture.
 
+The report goes to standard output, or to standard error if `--out` is standard output.
+
 It exits with 1 if the captures are malformed or can't be packed, 2 for a wrong option or a file that
 can't be read, and 3 if the button file or the report can't be written.
 

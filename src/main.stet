@@ -71,9 +71,16 @@ fn run(options: Options) {
     fail Failure.not_packed(report.explain(problem, options.memory))
   }
 
-  comparison = compare(packing)
+  summary = report.summary(packing, compare(packing), options.memory)
+  is_out_stdout = io.is_same_file(options.out.path(), "/dev/stdout") catch e {
+    fail Failure.not_written("{e}")
+  }
+
   io.save(options.out.path(), packing.file) catch e { fail Failure.not_written("{e}") }
-  io.write_stdout(report.summary(packing, comparison, options.memory)) catch e {
+
+  // There, the report would become part of the button file.
+  if is_out_stdout { return io.print_error(summary.trim_end()) }
+  io.write_stdout(summary) catch e {
     fail Failure.not_written("the button file was written, but the report was lost: {e}")
   }
 }
