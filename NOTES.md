@@ -12,6 +12,22 @@
   in legacy/ircode.h, and the memory is 1,024 bytes unless `--memory` says otherwise.
 - **Should a quick tap send the repeating part a least number of times?** Some Sony devices want three
   frames. The file has no such count, so that's left to how long the controller holds the button.
+- **Is a capture that stops after the opening a real tap?** It's taken to be. So if the opening is
+  only a lead-in, as Dish Network's one flash is, one capture that was cut off in the first round is
+  accepted, and a tap then sends only the lead-in.
+- **Should lengths that the remote keeps apart stay apart?** They don't if one length is within the
+  tolerance of both. At the default 20%, clean NEC captures store 1,690 and 2,250 us as 1,802, and
+  RC-MM's 444 and 611, which are different bits, as 491. A lower tolerance keeps them apart, and
+  more lengths would cost 3 bytes each.
+- **Should one capture be enough to set the repeat?** It is, so two quick NEC presses on one line,
+  among taps, make the whole frame repeat. They even beat one real hold, which is then the stray.
+- **Should a group be tried with a longer opening than any of its captures needs?** It isn't. Three
+  holds whose first gap is 25 ms and whose later gaps are 37 ms, at speeds 2% apart, are refused at
+  20%, though they're packed at 10% and at 25%.
+- **Can a button be called `#`, or `#1`?** It can't. Its lines are comments, so it's left out with no
+  message, and the later buttons' numbers move up.
+- **Should the searches give up after a time?** They don't. README.md says which inputs are slow, and
+  all are far larger than a person would capture.
 - **If the largest group needs more than 16 lengths, should a smaller majority be tried?** It isn't.
   A borderline capture narrows what each length may be, so at a tight tolerance a button can be
   refused that would fit without it. The refusal says to raise the tolerance.

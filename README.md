@@ -32,7 +32,8 @@ can't be read, and 3 if the button file or the report can't be written.
 
 The search for the largest group of captures is exact, and has no limit on its time. It's slowest when
 the noise is about as wide as the tolerance. In trials of that, 500 captures of one button took 0.2 s
-and 1,000 took 2 s, but more could take far longer.
+and 1,000 took 2 s, but 3,000 hadn't ended after 40 s. The search for a repeat is slow on a long run
+of equal pulses: a capture of 65,535 took 6 s, and one of 200,000 took 50 s.
 
 The old packer and expander are in legacy/, and legacy/ircode.h describes the file. They run in a
 sandbox.
@@ -49,7 +50,9 @@ and the rules are in src/promises.stet and src/distinct.stet.
 - A button's opening and repeating part are whole frames of an accepted capture, which has that part
   twice. Each accepted capture follows it to its own end. A button that doesn't repeat has as many
   pulses as each of its accepted captures.
-- Two buttons are replayed differently if accepted captures of them differ, in any of these ways:
+- A tap ends with a round of the repeating part, to within twice the tolerance, unless that part is
+  at most two flashes, or an accepted capture stops before its first round ends.
+- Two buttons that are held are replayed differently if accepted captures of them differ:
   - at some pulse, by more than twice the tolerance, as a share of the two pulses' average;
   - in their number of pulses, if either button doesn't repeat;
   - by that much between any rounds of a repeating part, so also after the shorter capture has ended.
@@ -60,7 +63,7 @@ run either saves the file or fails.
 
 The proofs stop there. They don't say that good captures are ever packed, that a repeat is found
 where there is one, or what the report prints. Buttons that differ only in how many times they repeat
-can get the same code.
+can get the same code, and two that differ only in their repeating parts can have the same tap.
 
 ## What's checked on every run
 - More than half of a button's captures are accepted.
@@ -68,14 +71,18 @@ can get the same code.
   tolerance.
 
 ## What's only tested
-- That the largest group of captures that agree is found, and a button is only refused for want of a
-  majority if it has none. That's compared with trying every group of up to eight captures, and with
-  the same lines in another order.
+- That the group of captures which NOTES.md describes is found, and a button is only refused for want
+  of a majority if it has none. That's compared with trying every group of up to eight captures, and
+  with the same lines in another order.
+- That glitches in a minority of holds don't change the opening or the repeat, if a good hold is at
+  least as long as they are.
 - That the smallest opening and repeat are found, which is compared with trying every split, and that
   one hold among taps sets the repeat.
 - That as few lengths as possible are used, which is compared with trying every set of small lengths.
-- Which lines are refused as malformed, and the exit codes.
-- The report, including that it names every stray and why, and warns of buttons that look alike.
+- Which lines are refused as malformed, including joined lines and names that look the same, and the
+  exit codes.
+- The report, including that it names every stray and why, warns of buttons that look alike, and
+  stays out of the button file.
 - The C code, and that it reads the file as src/controller.stet says.
 - That a failure or a power cut during the save leaves the old file or the new one.
 
