@@ -10,7 +10,7 @@ pub data ButtonCaptures { name: Text, captures: List<Capture> }
 pub table Mistake  | message: Str {
   no_name          | "expected a button's name and a colon"
   unprintable_name | "the name has a control character or a byte order mark in it"
-  lookalike_name   | "the name differs from an earlier one only in its spaces or in what can't be seen"
+  lookalike_name   | "the name differs from an earlier one only in spaces or invisible characters"
   capture_in_name  | "there's another colon after the pulses; is a line break missing?"
   no_pulses        | "the capture has no pulses"
   bad_length       | "a pulse has to be a whole number of microseconds, from 1 to 16777215"
