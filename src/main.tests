@@ -21,6 +21,13 @@ fn expect_refusal(arguments: Str, exit_code: u8, message: Str) {
   expect read_file("out") == "earlier"
 }
 
+fn expect_report(captures: Str, report: Str, options: Str = "") {
+  with_tool(() => {
+    write_file("in", captures)
+    expect run_command("in -o out {options}") == CommandResult { stdout: "{report}\n" }
+  })
+}
+
 // The short pulses average 587, which is 8.8% from 540. The old packer keeps 540, 10% from 600.
 test "the file is written, with a report on strays and on both packers" with scenarios {
   with_tool(() => {
@@ -127,4 +134,18 @@ test "whatever fails, the button file is the old one or the new one" with scenar
 
 test "two runs at once leave the file of one of them" with scenarios {
   with_tool(() => check_concurrent("in -o out", "in -o out -t 60"))
+}
+
+test "a keypad's # is a button" with scenarios {
+  expect_report(
+    "# the keypad\n*: 900 300 900\n#: 300 900 300\n#1: 900 900 900\n0: 300 300 900\n",
+    """
+      #  button  accepted  opening  repeat  lengths  new bytes  new error  old bytes  old error
+      0  *         1 of 1        3       0        2         13       0.0%         13       0.0%
+      1  #         1 of 1        3       0        2         13       0.0%         13       0.0%
+      2  0         1 of 1        3       0        2         13       0.0%         13       0.0%
+
+      Wrote 3 buttons in 40 of 1024 bytes. The old packer needs 40 bytes for 3.
+      """,
+  )
 }
