@@ -89,3 +89,13 @@ test "names that look different are different buttons" {
   names = ["a", "A", "\u{e1}", "a b", "ab", "\u{2764}\u{fe0f}", "\u{645}\u{6cc}\u{200c}\u{631}"]
   expect parse(names.map(name => "{name}: 5\n").join("").repeat(2)).size == names.size
 }
+
+test "any key of a keyboard can name a button, and the next button keeps its number" {
+  key = Char(u8(each(33..127)))
+  indent = each("", "  ", "\t")
+  expect parse("{indent}{key}: 5\nnext: 5").map(button => button.name) == ["{key}", "next"]
+}
+
+test "any other line that begins with # is a comment" {
+  expect parse(each("#", "#1: 900", "# : 900", "##: 900", "  # at 12:30")).is_empty()
+}

@@ -22,7 +22,11 @@ pub spec fn presses_of(lines: [Str], name: [u8]) -> List<Press> {
   earlier + [Press { line: lines.size, pulses: pulses_on(last) }]
 }
 
-pub spec fn is_press(line: [u8]) -> Bool { line.trim().size > 0 and line.trim()[0] != '#' }
+// A # begins a comment, unless a colon comes straight after it.
+pub spec fn is_press(line: [u8]) -> Bool {
+  content = line.trim()
+  content.size > 0 and (content[0] != '#' or (content.size > 1 and content[1] == ':'))
+}
 
 pub spec fn name_on(line: [u8]) -> [u8] { line.trim().cut_last(':').0.trim() }
 
