@@ -24,8 +24,6 @@
 - **Should a group be tried with a longer opening than any of its captures needs?** It isn't. Three
   holds whose first gap is 25 ms and whose later gaps are 37 ms, at speeds 2% apart, are refused at
   20%, though they're packed at 10% and at 25%.
-- **Can a button be called `#`, or `#1`?** It can't. Its lines are comments, so it's left out with no
-  message, and the later buttons' numbers move up.
 - **Should the searches give up after a time?** They don't. README.md says which inputs are slow, and
   all are far larger than a person would capture.
 - **If the largest group needs more than 16 lengths, should a smaller majority be tried?** It isn't.
@@ -42,6 +40,8 @@
 
 ## Other rules
 - Buttons are numbered in the order that they're first named. If one is refused, nothing is written.
+- A line that begins with `#:`, after any spaces, is a capture, and is refused if it's malformed. Any
+  other line that begins with `#` is a comment, so a button can't be called `#1`.
 - A name ends at its line's last colon, so it may be `16:9`. If two numbers follow an earlier colon,
   the line is refused, since that's a capture that has run into a note or another line.
 - Names that differ only in their spaces, in invisible characters or in how an accent is encoded are

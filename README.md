@@ -19,7 +19,8 @@ Build it with `stet release -o out/irpack`, which needs a C compiler. Keep the f
 
 Each line of the captures file is one press: a name, a colon, and pulses in microseconds that begin
 with on and alternate, as in `power: +9000 -4500 +560`. The signs are optional, and a line that begins
-with `#` is a comment. Capture each button at least three times, and hold it for at least one of them.
+with `#` is a comment, unless it begins with `#:`, which is a keypad's `#` button. Capture each button
+at least three times, and hold it for at least one of them.
 
 The tolerance is a percentage of each captured pulse, and the memory is in bytes. The values above are
 the defaults. `#` is the button's number in the file, `opening` and `repeat` count pulses, and an error

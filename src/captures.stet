@@ -33,7 +33,8 @@ pub fn parse(text: Str) -> List<ButtonCaptures> {
 
     line = index + 1
     content = whole_line.trim()
-    if content.is_empty() or content.starts_with("#") { continue }
+    is_comment = content.starts_with("#") and not content.starts_with("#:")
+    if content.is_empty() or is_comment { continue }
 
     (name, capture) = parse_capture(whole_line, line) catch mistake {
       fail BadLine { line, mistake }
