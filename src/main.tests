@@ -3,6 +3,8 @@ import server/scenarios {
   CommandResult, check_all_or_nothing, check_concurrent, read_file, read_file_bytes, run_command,
   write_file,
 }
+import ./pulses { Micros }
+import ./remotes { captures_text, press }
 
 const two_buttons = """
   power: +9100 -4400 +540 -40000 +2400 -600 +600 -25000 +2400 -600 +600
@@ -146,6 +148,24 @@ test "a keypad's # is a button" with scenarios {
       2  0         1 of 1        3       0        2         13       0.0%         13       0.0%
 
       Wrote 3 buttons in 40 of 1024 bytes. The old packer needs 40 bytes for 3.
+      """,
+  )
+}
+
+test "a cut-off capture is a stray if whole ones are a majority, and else a tap" with scenarios {
+  guide: List<Micros> = [400, 1700, 400, 2800, 400, 1700, 400, 2800, 400, 6100]
+  info: List<Micros> = [400, 2800, 400, 1700, 400, 1700, 400, 2800, 400, 6100]
+  hold = press([400, 6100], guide, 3)
+  expect_report(
+    captures_text("guide", [hold, press([400, 6100], guide, 4), copy hold[..7]])
+      + captures_text("info", [press([400, 6100], info, 3), [400], [400]]),
+    """
+      #  button  accepted  opening  repeat  lengths  new bytes  new error  old bytes  old error
+      0  guide     2 of 3       12      10        4         28       0.0%         23       0.0%
+      1  info      3 of 3        2      10        4         23       0.0%         23       0.0%
+
+      Rejected line 3 (guide): it ends too soon.
+      Wrote 2 buttons in 52 of 1024 bytes. The old packer needs 47 bytes for 2.
       """,
   )
 }
