@@ -1,4 +1,6 @@
 // These tests replay the packed file through the real C expander.
+import random
+import ./codes { Mismatch }
 import ./legacy { Legacy }
 import ./pulses { Micros }
 import ./remotes { captures_text, dish, pioneer }
@@ -43,4 +45,33 @@ test "a tap sends the command, even if that's only in the repeating part" {
   expect tapped([dish(command, 2)]) == dish(command, 1)
   expect tapped([pioneer(command, 1), pioneer(command, 1), pioneer(command, 5)])
     == pioneer(command, 1)
+}
+
+test "a tap sends the command if most captures have it, wherever the rest were cut off" (
+  command: u8,
+  seed: u64,
+) {
+  var rng = random.new(seed)
+  (hold, lead_in, round) = each((dish(command, 4), 2, 34), (pioneer(command % 128, 4), 68, 68))
+  tap = hold[..lead_in + round - 1]
+  var presses: List<List<Micros>> = [hold]
+  for _ in 0..1 + rng.below(3) { presses.push(copy hold[..tap.size + 2 * rng.below(round)]) }
+
+  // These were all sent a little fast, which mustn't show in the code.
+  cut_off = List<List<Micros>>.filled_by(1 + rng.below(presses.size - 1), _ => {
+    hold[..lead_in - 1 + 2 * rng.below(round / 2)].map(pulse => pulse * 88 / 100)
+  })
+
+  presses.extend(cut_off)
+  rng.shuffle(edit presses)
+  expect tapped(presses) == tap
+  strays = pack(captures_text("a", presses), 10, 1024).buttons[0].button.strays
+  expect strays.map(stray => stray.mismatch) == cut_off.map(_ => Mismatch.too_short)
+}
+
+test "cut-off captures that side with one hold don't hide a majority of holds" {
+  hold = dish(1, 3)
+  fast: List<Micros> = hold.map(pulse => pulse * 87 / 100)
+  slow_start: List<Micros> = [480, 7320, 480]
+  expect tapped([fast, hold, hold, slow_start, slow_start]).size == dish(1, 1).size
 }

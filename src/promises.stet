@@ -53,7 +53,8 @@ pub spec fn are_far_apart(one: Int, other: Int, tolerance: Int) -> Bool {
 }
 
 // A tap leaves none of the command out. The repeating part can hold the command unless it's only
-// two flashes, so a tap ends with a round of it, or else the remote was heard to stop sooner.
+// two flashes, so a tap ends with a round of it, unless no majority of the presses is accepted and
+// gets that far.
 pub spec fn tap_sends_the_command(
   file: [u8],
   start: Int,
@@ -71,14 +72,16 @@ pub spec fn tap_sends_the_command(
       )
     })
 
-  round <= 4 or ends_with_a_round or any press in presses { press.pulses.size < once + round - 1 }
+  whole =
+    accepted(file, start, presses, tolerance).count(press => press.pulses.size >= once + round - 1)
+  round <= 4 or ends_with_a_round or 2 * whole <= presses.size
 }
 
 // The record replays most of the presses, and one of those is evidence for its opening and repeat.
 pub spec fn keeps_promises(file: [u8], start: Int, presses: [Press], tolerance: Int) -> Bool {
   alternates(file, start)
     and goes_on_if_it_repeats(file, start)
-    and tap_sends_the_command(file, start, accepted(file, start, presses, tolerance), tolerance)
+    and tap_sends_the_command(file, start, presses, tolerance)
     and 2 * accepted(file, start, presses, tolerance).size > presses.size
     and any press in accepted(file, start, presses, tolerance) {
       shows_shape(press.pulses, opening(file, start), repeat(file, start))
