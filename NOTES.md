@@ -12,9 +12,6 @@
   in legacy/ircode.h, and the memory is 1,024 bytes unless `--memory` says otherwise.
 - **Should a quick tap send the repeating part a least number of times?** Some Sony devices want three
   frames. The file has no such count, so that's left to how long the controller holds the button.
-- **Is a capture that stops after the opening a real tap?** It's taken to be. So if the opening is
-  only a lead-in, as Dish Network's one flash is, one capture that was cut off in the first round is
-  accepted, and a tap then sends only the lead-in.
 - **Should lengths that the remote keeps apart stay apart?** They don't if one length is within the
   tolerance of both. At the default 20%, clean NEC captures store 1,690 and 2,250 us as 1,802, and
   RC-MM's 444 and 611, which are different bits, as 491. A lower tolerance keeps them apart, and
@@ -37,6 +34,7 @@
 4. The button file is never larger than the controller's memory.
 5. More than half of my captures of a button agree with its code, and I'm told of each that doesn't.
 6. If the packing fails, the button file that I had is still there, whole.
+7. If most of my captures show a button's command, a tap sends it.
 
 ## Other rules
 - Buttons are numbered in the order that they're first named. If one is refused, nothing is written.
@@ -64,8 +62,11 @@
 - Of the splits that those rules allow, the one that stores fewest pulses is taken, and then the one
   with the shorter repeat.
 - A tap sends only the opening, which on some remotes is a lead-in that every button shares. So the
-  first round is added to the opening, unless an accepted capture stops before that round ends, the
-  opening already ends with it, or it's only two flashes, like NEC's "still held".
+  first round is added to the opening, unless the opening already ends with it, or it's only two
+  flashes, like NEC's "still held".
+- That takes a majority of all the button's captures that agree and reach the end of the first round,
+  less its gap. It's then accepted, even if shorter captures would make another group larger, and the
+  shorter ones are strays that end too soon. With no such majority, they count as taps.
 - A capture of a repeating button may stop anywhere after one tap. Captures of a button that doesn't
   repeat have to have the same number of pulses.
 - A button gets as few lengths as the tolerance allows, each as near to its group's average as it can

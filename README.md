@@ -52,7 +52,8 @@ and the rules are in src/promises.stet and src/distinct.stet.
   twice. Each accepted capture follows it to its own end. A button that doesn't repeat has as many
   pulses as each of its accepted captures.
 - A tap ends with a round of the repeating part, to within twice the tolerance, unless that part is
-  at most two flashes, or an accepted capture stops before its first round ends.
+  at most two flashes, or no more than half of the button's captures are accepted and reach the end
+  of its first round.
 - Two buttons that are held are replayed differently if accepted captures of them differ:
   - at some pulse, by more than twice the tolerance, as a share of the two pulses' average;
   - in their number of pulses, if either button doesn't repeat;

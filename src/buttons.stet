@@ -1,10 +1,10 @@
 // Learns a button from its captures. The consensus and the grouping only propose a code. Which
 // captures are accepted is decided here, by comparing each one with that code.
 import ./codes { Code, Mismatch, max_pulses }
-import ./consensus { find_consensus }
+import ./consensus { Consensus, find_consensus, find_consensus_in }
 import ./grouping { group }
 import ./pulses { Capture, Tolerance }
-import ./shapes { shows_shape, shows_split }
+import ./shapes { Shape, shows_shape, shows_split }
 
 pub data Stray { capture: Capture, mismatch: Mismatch }
 
@@ -23,9 +23,10 @@ pub type Button {
   claim any capture in @accepted {
     shows_shape(capture.pulses, @code.shape.opening, @code.shape.repeat)
   }
-  // A tap only leaves out what may be the command if the remote was heard to.
+  // A tap only leaves out what may be the command if no majority was heard to send it.
   claim if @code.may_hide_command(@tolerance) {
-    any capture in @accepted { capture.pulses.size < @code.shape.size() - 1 }
+    2 * @accepted.count(capture => @code.shape.is_heard_in(capture.pulses.size))
+      <= @accepted.size + @strays.size
   }
 
 // Among more captures than this, it can take very long to find the largest minority, so a refusal
@@ -46,7 +47,8 @@ pub fn learn(captures: [Capture], tolerance: Tolerance) -> Button {
 
   claim if succeeds { result.divides(captures) }
 
-  code = with_whole_tap(propose(captures, tolerance), captures, tolerance)
+  proposed = propose(captures, tolerance)
+  code = with_whole_tap(proposed, captures, tolerance)
   var accepted = List<Capture>(), strays = List<Stray>()
   for done, capture in captures {
     invariant accepted == captures[..done].filter(earlier => code.replays(earlier, tolerance))
@@ -54,7 +56,10 @@ pub fn learn(captures: [Capture], tolerance: Tolerance) -> Button {
       == captures[..done].filter(earlier => not code.replays(earlier, tolerance))
 
     if code.mismatch(capture, tolerance) is some(mismatch) {
-      strays.push(Stray { capture, mismatch })
+      // It had no say in the lengths, so it may miss one, but that isn't why it was left out.
+      is_cut_off =
+        not code.shape.allows(capture.pulses.size) and proposed.mismatch(capture, tolerance) is none
+      strays.push(Stray { capture, mismatch: if is_cut_off { :too_short } else { mismatch } })
     } else {
       accepted.push(capture)
     }
@@ -79,34 +84,81 @@ pub fn Button.passes_for(self, other: Button) -> Bool {
   other.accepted.all(capture => @code.mismatch(capture, @tolerance) is none)
 }
 
-fn propose(captures: [Capture], tolerance: Tolerance) -> Code {
-  claim if succeeds {
-    any capture in captures {
-      result.replays(capture, tolerance)
-        and shows_split(capture.pulses, result.shape.opening, result.shape.repeat)
-    }
+// The code replays a capture that's evidence for its opening and its repeat.
+spec fn is_split_from(code: Code, captures: [Capture], tolerance: Tolerance) -> Bool {
+  any capture in captures {
+    code.replays(capture, tolerance)
+      and shows_split(capture.pulses, code.shape.opening, code.shape.repeat)
   }
+}
+
+// The same, if its opening may have taken in a round since.
+spec fn is_shaped_from(code: Code, captures: [Capture], tolerance: Tolerance) -> Bool {
+  any capture in captures {
+    code.replays(capture, tolerance)
+      and shows_shape(capture.pulses, code.shape.opening, code.shape.repeat)
+  }
+}
+
+fn propose(captures: [Capture], tolerance: Tolerance) -> Code {
+  claim if succeeds { is_split_from(result, captures, tolerance) }
 
   half = captures.size / 2
   at_least = if captures.size <= max_counted_captures { 1 } else { half + 1 }
   consensus = find_consensus(captures, tolerance, at_least) else fail Refusal.no_majority(half)
   agreeing = consensus.members.size
   if agreeing <= half { fail Refusal.no_majority(agreeing) }
+  code_for(consensus)
+}
 
+fn code_for(consensus: Consensus) -> Code {
   shape = consensus.shape
   if shape.size() > max_pulses { fail Refusal.too_many_pulses(shape.size()) }
   grouping = group(consensus.windows) catch e { fail Refusal.too_many_lengths(e.needed) }
   Code { shape, lengths: grouping.lengths, references: grouping.references }
 }
 
-// The controller sends only the opening for a tap, which is right if the remote ever stops there.
-// Otherwise that may be just a lead-in that all of its buttons share, so a round is added to it.
+// The controller sends only the opening for a tap, and that may be just a lead-in that all of the
+// remote's buttons share. So a round is added to it, if most captures have that round.
 fn with_whole_tap(take code: Code, captures: [Capture], tolerance: Tolerance) -> Code {
+  claim if succeeds and is_split_from(old code, captures, tolerance) {
+    is_shaped_from(result, captures, tolerance)
+  }
+
+  claim if succeeds and result.may_hide_command(tolerance) {
+    not replays_whole_majority(result, captures, tolerance)
+  }
+
+  if not code.may_hide_command(tolerance) { return code }
   stops_sooner = captures.any(capture => {
-    capture.pulses.size < code.shape.size() - 1 and code.mismatch(capture, tolerance) is none
+    not code.shape.is_heard_in(capture.pulses.size) and code.mismatch(capture, tolerance) is none
   })
 
-  if stops_sooner or not code.may_hide_command(tolerance) { return code }
+  // Those that stop sooner will be strays, so they get no say in the group or its lengths.
+  if stops_sooner and code_of_whole_captures(code.shape, captures, tolerance) is some(whole) {
+    return joined(whole)
+  }
+
+  if stops_sooner and not replays_whole_majority(code, captures, tolerance) { return code }
+  joined(code)
+}
+
+// Returns none unless the captures that have all of the shape include a majority that agrees in it.
+fn code_of_whole_captures(shape: Shape, captures: [Capture], tolerance: Tolerance) -> Code? {
+  claim if succeeds and result is some(code) {
+    code.shape == shape and is_split_from(code, captures, tolerance)
+  }
+
+  whole = captures.filter(capture => shape.is_heard_in(capture.pulses.size))
+  code_for(try find_consensus_in(shape, whole, tolerance, captures.size / 2 + 1))
+}
+
+fn replays_whole_majority(code: Code, captures: [Capture], tolerance: Tolerance) -> Bool {
+  accepted = captures.filter(capture => code.mismatch(capture, tolerance) is none)
+  2 * accepted.count(capture => code.shape.is_heard_in(capture.pulses.size)) > captures.size
+}
+
+fn joined(code: Code) -> Code {
   size = code.shape.size() + code.shape.repeat
   if size > max_pulses { fail Refusal.too_many_pulses(size) }
   code.with_round_in_opening()

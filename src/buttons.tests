@@ -1,6 +1,6 @@
 import random
 import ./pulses { Micros }
-import ./remotes { jvc_frame, nec, noisy, numbered, press, sony }
+import ./remotes { dish, jvc_frame, nec, noisy, numbered, press, sony }
 import ./shapes { Shape }
 
 test "noise averages out" {
@@ -137,25 +137,34 @@ test "a part that no capture has twice doesn't repeat, however many have it once
   expect button.code.shape == Shape { opening: once.size, repeat: 0 }
 }
 
-test "a capture of a repeating button may stop anywhere after one tap, but not before" (seed: u64) {
+test "a capture may stop anywhere after one tap, but not before" (seed: u64) {
   var rng = random.new(seed)
   opening: List<Micros> = if rng.below(3) == 0 { [] } else { random_frame(9000, edit rng) }
   repeat = random_frame(4000, edit rng)
   tap_size = if opening.is_empty() { repeat.size - 1 } else { opening.size - 1 }
   hold = press(opening, repeat, 2)
   for size in 1..=hold.size by 2 {
-    presses: List<List<Micros>> = [hold, hold, copy hold[..size]]
-    button = learn(shuffled(presses, edit rng), 20)
-    stops_sooner = tap_size <= size < opening.size + repeat.size - 1
-    added = if opening.is_empty() or repeat.size == 4 or stops_sooner { 0 } else { repeat.size }
-    expect button.code.shape == Shape { opening: opening.size + added, repeat: repeat.size }
-    expect button.strays.map(stray => stray.capture.pulses.size)
-      == if size < tap_size { [size] } else { [] }
+    // If there are as many of them as of holds, those that stop in the first round are taps.
+    for count in 1..=if size < tap_size { 1 } else { 2 } {
+      presses = List.filled(2, hold) + List.filled(count, copy hold[..size])
+      button = learn(shuffled(presses, edit rng), 20)
+      are_taps = count == 2 and size < opening.size + repeat.size - 1
+      added = if opening.is_empty() or repeat.size == 4 or are_taps { 0 } else { repeat.size }
+      is_stray = size < tap_size + added
+      expect button.code.shape == Shape { opening: opening.size + added, repeat: repeat.size }
+      expect button.strays.map(stray => stray.capture.pulses.size)
+        == if is_stray { [size] } else { [] }
 
-    // A noisy stray may also have a pulse that's too far off, and be rejected for that.
-    expect learn(numbered(presses), 20).strays.map(stray => stray.mismatch)
-      == if size < tap_size { [Mismatch.too_short] } else { [] }
+      // A noisy stray may also have a pulse that's too far off, and be rejected for that.
+      expect learn(numbered(presses), 20).strays.map(stray => stray.mismatch)
+        == if is_stray { [Mismatch.too_short] } else { [] }
+    }
   }
+}
+
+test "a stray doesn't count toward the majority that has the first round" {
+  presses: List<List<Micros>> = [dish(1, 3), dish(1, 3), dish(2, 3), [400], [400]]
+  expect learn(numbered(presses), 20).code.shape == Shape { opening: 2, repeat: 34 }
 }
 
 test "a capture with a glitch doesn't stop the button from repeating" {

@@ -23,37 +23,65 @@ pub fn find_consensus(captures: [Capture], tolerance: Tolerance, at_least: Int =
   var shapes = own_shapes.sorted_by(shape => (shape.size(), shape.opening))
   shapes.dedup()
 
-  // Ties are settled by the pulses, so that the order of the lines makes no difference.
-  var order = List<Size>.filled_by(captures.size, member => member)
-  order.sort_by(member => captures[member].pulses[..])
-
+  order = in_order_of_pulses(captures)
   var best: Consensus? = none, to_win = at_least
   for shape in shapes {
-    allowed = order.filter(member => shape.allows(captures[member].pulses.size))
-    if allowed.size < to_win { continue }
+    if captures.count(capture => shape.allows(capture.pulses.size)) < to_win { continue }
     if best is some(smaller) and 2 * smaller.members.size > captures.size {
       if only_adds_noise(shape, smaller.shape, captures, tolerance) { continue }
     }
 
-    candidates = allowed.filter_map(member => {
-      windows = try folded(captures[member], shape, tolerance)
-      Candidate { member, windows, may_lead: own_shapes[member] == shape }
-    })
-
-    prove every candidate in candidates {
-      candidate.member < captures.size
-        and suit(candidate.windows, shape, captures[candidate.member], tolerance)
-        and if candidate.may_lead {
-          shows_split(captures[candidate.member].pulses, shape.opening, shape.repeat)
-        }
-    }
-
+    candidates = candidates_for(shape, captures, own_shapes, order, tolerance)
     group = largest_group(candidates, to_win) else continue
     to_win = group.size + 1
     best = agreed(shape, candidates, group)
   }
 
   best
+}
+
+// Returns the largest group that agrees in this shape, which has to be one of its members' own.
+pub fn find_consensus_in(
+  shape: Shape,
+  captures: [Capture],
+  tolerance: Tolerance,
+  at_least: Int,
+) -> Consensus? {
+  claim if result is some(consensus) {
+    consensus.shape == shape and any capture in captures { consensus.is_led_by(capture, tolerance) }
+  }
+
+  own_shapes = captures.map(capture => find_shape(capture.pulses, tolerance))
+  candidates = candidates_for(shape, captures, own_shapes, in_order_of_pulses(captures), tolerance)
+  agreed(shape, candidates, try largest_group(candidates, at_least))
+}
+
+// Ties are settled by the pulses, so that the order of the lines makes no difference.
+fn in_order_of_pulses(captures: [Capture]) -> List<Size> {
+  List<Size>
+    .filled_by(captures.size, member => member)
+    .sorted_by(member => captures[member].pulses[..])
+}
+
+fn candidates_for(
+  shape: Shape,
+  captures: [Capture],
+  own_shapes: [Shape],
+  order: [Size],
+  tolerance: Tolerance,
+) -> List<Candidate> {
+  claim every candidate in result {
+    candidate.member < captures.size
+      and candidate.member < own_shapes.size
+      and suit(candidate.windows, shape, captures[candidate.member], tolerance)
+      and if candidate.may_lead { own_shapes[candidate.member] == shape }
+  }
+
+  order.filter_map(member => {
+    if not shape.allows(captures[member].pulses.size) { return none }
+    windows = try folded(captures[member], shape, tolerance)
+    Candidate { member, windows, may_lead: own_shapes[member] == shape }
+  })
 }
 
 // If a capture has all of the larger shape, and the smaller one's repeat replays it too, then what

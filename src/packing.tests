@@ -52,7 +52,10 @@ test "a tap sends the command if most captures have it, wherever the rest were c
   seed: u64,
 ) {
   var rng = random.new(seed)
-  (hold, lead_in, round) = each((dish(command, 4), 2, 34), (pioneer(command % 128, 4), 68, 68))
+
+  // Dish Network's gap only counts as one beside the shorter offs of a 1 bit.
+  (hold, lead_in, round) =
+    each((dish(max(command, 1), 4), 2, 34), (pioneer(command % 128, 4), 68, 68))
   tap = hold[..lead_in + round - 1]
   var presses: List<List<Micros>> = [hold]
   for _ in 0..1 + rng.below(3) { presses.push(copy hold[..tap.size + 2 * rng.below(round)]) }

@@ -28,6 +28,9 @@ pub fn Shape.allows(self, pulse_count: Size) -> Bool {
   pulse_count >= tap - 1
 }
 
+// Whether this many pulses reach the end of the first round, less its gap.
+pub fn Shape.is_heard_in(self, pulse_count: Size) -> Bool { pulse_count >= @size() - 1 }
+
 // An off that ends a frame.
 spec fn is_gap(pulses: [Int], at: Int) -> Bool {
   0 <= at < pulses.size
