@@ -4,7 +4,7 @@ import server/scenarios {
   write_file,
 }
 import ./pulses { Micros }
-import ./remotes { captures_text, press }
+import ./remotes { at_speed, captures_text, press }
 
 const two_buttons = """
   power: +9100 -4400 +540 -40000 +2400 -600 +600 -25000 +2400 -600 +600
@@ -168,4 +168,15 @@ test "a cut-off capture is a stray if whole ones are a majority, and else a tap"
       Wrote 2 buttons in 52 of 1024 bytes. The old packer needs 47 bytes for 2.
       """,
   )
+}
+
+test "holds with a shorter first gap are accepted, at speeds that differ a little" with scenarios {
+  frame: List<Micros> = [2400, 600, 600, 600, 1200, 600, 600]
+  hold = press(frame + [25_000], frame + [37_000], 3)
+  expect_report(captures_text("play", [100, 98, 102].map(percent => at_speed(hold, percent))), """
+    #  button  accepted  opening  repeat  lengths  new bytes  new error  old bytes  old error
+    0  play      3 of 3        8       8        5         28       2.1%         28       2.1%
+
+    Wrote 1 button in 29 of 1024 bytes. The old packer needs 29 bytes for 1.
+    """)
 }

@@ -3,7 +3,7 @@ import random
 import ./codes { Mismatch }
 import ./legacy { Legacy }
 import ./pulses { Micros }
-import ./remotes { captures_text, dish, pioneer }
+import ./remotes { at_speed, captures_text, dish, pioneer }
 
 fn held(text: Str, number: u8) -> List<i32> { Legacy.expand(pack(text, 20, 1024).file, number, 1) }
 
@@ -62,7 +62,7 @@ test "a tap sends the command if most captures have it, wherever the rest were c
 
   // These were all sent a little fast, which mustn't show in the code.
   cut_off = List<List<Micros>>.filled_by(1 + rng.below(presses.size - 1), _ => {
-    hold[..lead_in - 1 + 2 * rng.below(round / 2)].map(pulse => pulse * 88 / 100)
+    at_speed(hold[..lead_in - 1 + 2 * rng.below(round / 2)], 88)
   })
 
   presses.extend(cut_off)
@@ -74,7 +74,6 @@ test "a tap sends the command if most captures have it, wherever the rest were c
 
 test "cut-off captures that side with one hold don't hide a majority of holds" {
   hold = dish(1, 3)
-  fast: List<Micros> = hold.map(pulse => pulse * 87 / 100)
   slow_start: List<Micros> = [480, 7320, 480]
-  expect tapped([fast, hold, hold, slow_start, slow_start]).size == dish(1, 1).size
+  expect tapped([at_speed(hold, 87), hold, hold, slow_start, slow_start]).size == dish(1, 1).size
 }

@@ -70,6 +70,11 @@ pub fn noisy(pulses: [Micros], seed: u64) -> List<Micros> {
   pulses.map(pulse => pulse - pulse / 10 + rng.below(2 * (pulse / 10) + 1))
 }
 
+// From a remote whose pulses all last this percentage of what they should.
+pub fn at_speed(pulses: [Micros], percent: Int) -> List<Micros> {
+  pulses.map(pulse => pulse * percent / 100)
+}
+
 pub fn numbered(presses: [List<Micros>]) -> List<Capture> {
   List.filled_by(presses.size, at => Capture { line: at + 1, pulses: presses[at] })
 }
