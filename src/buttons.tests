@@ -1,6 +1,6 @@
 import random
 import ./pulses { Micros }
-import ./remotes { dish, jvc_frame, nec, noisy, numbered, press, sony }
+import ./remotes { at_speed, dish, jvc_frame, nec, noisy, numbered, press, sony }
 import ./shapes { Shape }
 
 test "noise averages out" {
@@ -204,4 +204,21 @@ test "noise that needs two lengths for one pulse doesn't get a round added to th
   hold[4] = 640
   button = learn(numbered([hold]), 20)
   expect button.code.shape == Shape { opening: 36, repeat: 34 }
+}
+
+test "holds of one remote are never refused, however its first round differs" (seed: u64) {
+  var rng = random.new(seed)
+  lead_in: List<Micros> = if rng.below(2) == 0 { [] } else { random_frame(9000, edit rng) }
+  repeat = random_frame(4000, edit rng)
+  for percent in 60..=160 {
+    var first = copy repeat
+    at = rng.below(first.size)
+    first[at] = first[at] * percent / 100
+    rounds = 2 + rng.below(2)
+    holds = List.filled_by(2 + rng.below(3), _ => {
+      at_speed(press(lead_in + first, repeat, rounds + rng.below(2)), 95 + rng.below(11))
+    })
+
+    expect learn(numbered(holds), 20).code.shape.repeat > 0
+  }
 }

@@ -92,10 +92,9 @@ fn most_agreeing(
   most
 }
 
-// Tries every group, in the shape of each of its members. Returns how many members the winner has
-// by the rules in NOTES.md, and how many pulses it has to store.
-fn best_of_every_group(presses: [List<Micros>], tolerance: Tolerance) -> (Int, Int) {
-  shapes = presses.map(pulses => find_shape(pulses, tolerance))
+// Tries every group, in the shape that each of its members has in `shapes`. Returns how many
+// members the winner has by the rules in NOTES.md, and how many pulses it has to store.
+fn best_in_shapes(shapes: [Shape], presses: [List<Micros>], tolerance: Tolerance) -> (Int, Int) {
   var best_count = 0, best = shapes[0]
   for shape in shapes.sorted_by(each_shape => (each_shape.size(), each_shape.opening)) {
     count = most_agreeing(shape, presses, shapes.map(own => own == shape), tolerance)
@@ -110,6 +109,15 @@ fn best_of_every_group(presses: [List<Micros>], tolerance: Tolerance) -> (Int, I
   }
 
   (best_count, best.size())
+}
+
+fn one_round_longer(shape: Shape) -> Shape { Shape { ..shape, opening: shape.size() } }
+
+fn best_of_every_group(presses: [List<Micros>], tolerance: Tolerance) -> (Int, Int) {
+  shapes = presses.map(pulses => find_shape(pulses, tolerance))
+  own = best_in_shapes(shapes, presses, tolerance)
+  longer = best_in_shapes(shapes.map(shape => one_round_longer(shape)), presses, tolerance)
+  if 2 * own.0 <= presses.size and longer.0 > own.0 { longer } else { own }
 }
 
 // Up to eight taps and holds of a tiny remote, with so much noise that only some pairs agree.
@@ -131,7 +139,10 @@ test "the group is as large as the best of every group" (seed: u64) {
     expect (Set.of(consensus.members).size, consensus.shape.size())
       == best_of_every_group(presses, tolerance)
     expect agree_in(consensus.shape, members, tolerance)
-    expect members.any(pulses => find_shape(pulses, tolerance) == consensus.shape)
+    expect members.any(pulses => {
+      own = find_shape(pulses, tolerance)
+      consensus.shape == own or consensus.shape == one_round_longer(own)
+    })
   }
 }
 
