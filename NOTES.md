@@ -18,9 +18,6 @@
   more lengths would cost 3 bytes each.
 - **Should one capture be enough to set the repeat?** It is, so two quick NEC presses on one line,
   among taps, make the whole frame repeat. They even beat one real hold, which is then the stray.
-- **Should a group be tried with a longer opening than any of its captures needs?** It isn't. Three
-  holds whose first gap is 25 ms and whose later gaps are 37 ms, at speeds 2% apart, are refused at
-  20%, though they're packed at 10% and at 25%.
 - **Should the searches give up after a time?** They don't. README.md says which inputs are slow, and
   all are far larger than a person would capture.
 - **If the largest group needs more than 16 lengths, should a smaller majority be tried?** It isn't.
@@ -50,6 +47,8 @@
 - But a majority that repeats keeps its opening and repeat against a larger group that would store
   more, if some capture fits both and has all that the larger group would store. The extra pulses
   would only be more rounds, with a glitch in them.
+- Before a button is refused for want of a majority, each capture's split is also tried with the
+  opening one round longer.
 - A refusal says how many captures agree. Above 32 captures it only says that no more than half do.
 - A single capture is accepted as it is. A tie is refused, so a remote that flips a bit at each press,
   as RC-5 does, needs an odd number of captures, and the commoner form is stored.

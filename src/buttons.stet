@@ -4,7 +4,7 @@ import ./codes { Code, Mismatch, max_pulses }
 import ./consensus { Consensus, find_consensus, find_consensus_in }
 import ./grouping { group }
 import ./pulses { Capture, Tolerance }
-import ./shapes { Shape, shows_shape, shows_split }
+import ./shapes { Shape, shows_group_shape, shows_shape, shows_split }
 
 pub data Stray { capture: Capture, mismatch: Mismatch }
 
@@ -17,8 +17,16 @@ pub type Button {
   claim every capture in @accepted { @code.replays(capture, @tolerance) }
   claim every stray in @strays { not @code.replays(stray.capture, @tolerance) }
   claim @accepted.size > @strays.size
-  // No stored pulse is made up, though the last gap may only have been heard a round earlier.
-  claim any capture in @accepted { capture.pulses.size >= @code.shape.size() - 1 }
+  // No stored pulse is made up. The last gap may only have been heard a round earlier, and so may
+  // the last round, if a round has joined an opening that was already one longer.
+  claim any capture in @accepted {
+    capture.pulses.size >= @code.shape.size() - 1
+      or shows_split(
+        capture.pulses,
+        @code.shape.opening - 2 * @code.shape.repeat,
+        @code.shape.repeat,
+      )
+  }
   // Nor is the repeat.
   claim any capture in @accepted {
     shows_shape(capture.pulses, @code.shape.opening, @code.shape.repeat)
@@ -88,7 +96,7 @@ pub fn Button.passes_for(self, other: Button) -> Bool {
 spec fn is_split_from(code: Code, captures: [Capture], tolerance: Tolerance) -> Bool {
   any capture in captures {
     code.replays(capture, tolerance)
-      and shows_split(capture.pulses, code.shape.opening, code.shape.repeat)
+      and shows_group_shape(capture.pulses, code.shape.opening, code.shape.repeat)
   }
 }
 
@@ -115,7 +123,7 @@ fn code_for(consensus: Consensus) -> Code {
   shape = consensus.shape
   if shape.size() > max_pulses { fail Refusal.too_many_pulses(shape.size()) }
   grouping = group(consensus.windows) catch e { fail Refusal.too_many_lengths(e.needed) }
-  Code { shape, lengths: grouping.lengths, references: grouping.references }
+  Code(shape, grouping)
 }
 
 // The controller sends only the opening for a tap, and that may be just a lead-in that all of the

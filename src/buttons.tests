@@ -222,3 +222,25 @@ test "holds of one remote are never refused, however its first round differs" (s
     expect learn(numbered(holds), 20).code.shape.repeat > 0
   }
 }
+
+// A hold whose very first flash is a little different from that of the later rounds.
+fn flashes(first: Micros, later: Micros, rounds: Int) -> List<Micros> {
+  press([first, 500, 500, 500, 500, 30_000], [later, 500, 500, 500, 500, 30_000], rounds - 1)
+}
+
+test "a longer opening is tried even if no capture has its repeat's last gap" {
+  button = learn(numbered([flashes(1000, 1400, 2), flashes(900, 1300, 2)]), 20)
+  expect button.code.shape == Shape { opening: 6, repeat: 6 } and button.strays.is_empty()
+  expect button.code.pulse(11) == 30_000
+}
+
+test "a round still joins a longer opening that turns out not to end with it" {
+  button = learn(numbered([flashes(1000, 1450, 2), flashes(700, 1450, 2) + [30_000, 1450]]), 20)
+  expect button.code.shape == Shape { opening: 12, repeat: 6 } and button.strays.is_empty()
+}
+
+test "a longer opening isn't tried for a button that has a majority" {
+  presses = [flashes(1000, 1400, 3), flashes(1000, 1400, 3), flashes(900, 1300, 3)]
+  button = learn(numbered(presses), 20)
+  expect button.code.shape == Shape { opening: 0, repeat: 6 } and button.accepted.size == 2
+}

@@ -1,5 +1,5 @@
 // A button's code: a few lengths, and a sequence of references to them.
-import ./grouping { max_lengths }
+import ./grouping { Grouping, max_lengths }
 import ./pulses { Capture, Micros, Tolerance, is_within }
 import ./shapes { Shape }
 
@@ -10,6 +10,22 @@ pub data Code { shape: Shape, lengths: List<Micros>, references: List<Size> }
     references.size <= max_pulses,
     lengths.size <= max_lengths,
     every reference in references { reference < lengths.size }
+
+// The grouping has the places that were heard. Any others get the length of a round earlier.
+pub fn Code.new(shape: Shape, take grouping: Grouping) -> Code {
+  claim result.shape == shape and result.lengths == (old grouping).lengths
+  claim every place, reference in (old grouping).references {
+    place < result.references.size and result.references[place] == reference
+  }
+
+  Grouping { lengths, references: heard } = take grouping
+  var references = heard
+  while references.size < shape.size() {
+    references.push(references[references.size - shape.repeat])
+  }
+
+  Code { shape, lengths, references }
+}
 
 // Returns pulse `at` of a button that's held for ever, or none if it has stopped by then.
 pub fn Code.pulse(self, at: Size) -> Micros? { @lengths[@references[try @shape.place(at)]] }

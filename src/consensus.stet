@@ -1,26 +1,60 @@
 // Finds the signal that most of a button's captures agree on.
 import ./pulses { Capture, Tolerance, Window, is_within }
 import ./rivals { Rivals }
-import ./shapes { Shape, find_shape, shows_split }
+import ./shapes { Shape, find_shape, shows_group_shape }
 
 // For each stored place, the lengths that suit every pulse that the members have there. A member is
-// a capture's place in the list.
+// a capture's place in the list. The last gap has no window if no member gets that far.
 pub data Consensus { shape: Shape, windows: List<Window>, members: List<Size> }
 
 // A capture that fits a shape by itself, with a window for each stored place that it reaches. It
 // may lead a group if that shape is its own.
 data Candidate { member: Size, windows: List<Window>, may_lead: Bool }
 
-// Returns the largest group that agrees in the shape of one of its members, and of those the one
-// with the smallest shape. But a majority that repeats doesn't give way to a shape that only adds
-// noise to it. Returns none if the group would have fewer than `at_least` members.
+// Returns the best group that agrees in the shape of one of its members. If that's no majority, the
+// first round may be what they differ in, so each shape is also tried with that in its opening.
+// Returns none if the group would have fewer than `at_least` members.
 pub fn find_consensus(captures: [Capture], tolerance: Tolerance, at_least: Int = 1) -> Consensus? {
   claim if result is some(consensus) {
     any capture in captures { consensus.is_led_by(capture, tolerance) }
   }
 
-  own_shapes = captures.map(capture => find_shape(capture.pulses, tolerance))
-  var shapes = own_shapes.sorted_by(shape => (shape.size(), shape.opening))
+  own_shapes = shapes_of(captures, tolerance)
+  best = best_group(captures, own_shapes, tolerance, at_least)
+  if best is some(group) and 2 * group.members.size > captures.size { return best }
+
+  longer_shapes = own_shapes.map(shape => (try shape).with_longer_opening())
+  to_win = if best is some(group) { group.members.size + 1 } else { at_least }
+  best_group(captures, longer_shapes, tolerance, to_win) else best
+}
+
+fn shapes_of(captures: [Capture], tolerance: Tolerance) -> List<Shape?> {
+  captures.map(capture => some(find_shape(capture.pulses, tolerance)))
+}
+
+// Each capture is evidence for the shape that it has been given, if any.
+spec fn are_shown(own_shapes: [Shape?], captures: [Capture]) -> Bool {
+  own_shapes.size == captures.size and every member, own in own_shapes {
+    if own is some(shape) {
+      shows_group_shape(captures[member].pulses, shape.opening, shape.repeat)
+    }
+  }
+}
+
+// Returns the largest group, and of those the one with the smallest shape. But a majority that
+// repeats doesn't give way to a shape that only adds noise to it.
+fn best_group(
+  captures: [Capture],
+  own_shapes: [Shape?],
+  tolerance: Tolerance,
+  at_least: Int,
+) -> Consensus? {
+  proved require are_shown(own_shapes, captures)
+  claim if result is some(consensus) {
+    any capture in captures { consensus.is_led_by(capture, tolerance) }
+  }
+
+  var shapes = own_shapes.filter_map(own => own).sorted_by(shape => (shape.size(), shape.opening))
   shapes.dedup()
 
   order = in_order_of_pulses(captures)
@@ -51,7 +85,7 @@ pub fn find_consensus_in(
     consensus.shape == shape and any capture in captures { consensus.is_led_by(capture, tolerance) }
   }
 
-  own_shapes = captures.map(capture => find_shape(capture.pulses, tolerance))
+  own_shapes = shapes_of(captures, tolerance)
   candidates = candidates_for(shape, captures, own_shapes, in_order_of_pulses(captures), tolerance)
   agreed(shape, candidates, try largest_group(candidates, at_least))
 }
@@ -66,7 +100,7 @@ fn in_order_of_pulses(captures: [Capture]) -> List<Size> {
 fn candidates_for(
   shape: Shape,
   captures: [Capture],
-  own_shapes: [Shape],
+  own_shapes: [Shape?],
   order: [Size],
   tolerance: Tolerance,
 ) -> List<Candidate> {
@@ -101,7 +135,7 @@ fn only_adds_noise(
 
 // The capture is evidence for the shape, and any code that keeps to the windows replays it.
 pub spec fn Consensus.is_led_by(self, capture: Capture, tolerance: Tolerance) -> Bool {
-  shows_split(capture.pulses, @shape.opening, @shape.repeat)
+  shows_group_shape(capture.pulses, @shape.opening, @shape.repeat)
     and suit(@windows, @shape, capture, tolerance)
 }
 

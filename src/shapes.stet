@@ -8,6 +8,11 @@ pub data Shape { opening: Size, repeat: Size }
 
 pub fn Shape.size(self) -> Int { @opening + @repeat }
 
+// The shape with its first round as part of the opening, or none if it doesn't repeat.
+pub fn Shape.with_longer_opening(self) -> Shape? {
+  if @repeat == 0 { none } else { Shape { opening: @size(), repeat: @repeat } }
+}
+
 // Returns the stored place that a held button sends as pulse `at`, or none if it has stopped.
 pub fn Shape.place(self, at: Size) -> Size? {
   claim (result is none) == (@repeat == 0 and at >= @opening)
@@ -48,10 +53,16 @@ pub spec fn shows_split(pulses: [Int], opening: Int, repeat: Int) -> Bool {
     and pulses.size >= opening + 2 * repeat - 1
 }
 
-// The same for a stored shape, whose opening may have taken in the first round.
-pub spec fn shows_shape(pulses: [Int], opening: Int, repeat: Int) -> Bool {
+// The same for a shape that a group agrees in, whose opening may be one round longer.
+pub spec fn shows_group_shape(pulses: [Int], opening: Int, repeat: Int) -> Bool {
   shows_split(pulses, opening, repeat)
-    or (opening > repeat and shows_split(pulses, opening - repeat, repeat))
+    or (opening >= repeat and shows_split(pulses, opening - repeat, repeat))
+}
+
+// The same for a stored shape, whose opening may have taken in the group's first round.
+pub spec fn shows_shape(pulses: [Int], opening: Int, repeat: Int) -> Bool {
+  shows_group_shape(pulses, opening, repeat)
+    or (opening > repeat and shows_group_shape(pulses, opening - repeat, repeat))
 }
 
 // Finds the smallest shape for one capture. A part only counts as repeating if it's whole frames,
