@@ -4,7 +4,7 @@ import server/scenarios {
   write_file,
 }
 import ./pulses { Micros }
-import ./remotes { at_speed, captures_text, press }
+import ./remotes { at_speed, captures_text, nec_frame, press }
 
 const two_buttons = """
   power: +9100 -4400 +540 -40000 +2400 -600 +600 -25000 +2400 -600 +600
@@ -179,4 +179,20 @@ test "holds with a shorter first gap are accepted, at speeds that differ a littl
 
     Wrote 1 button in 29 of 1024 bytes. The old packer needs 29 bytes for 1.
     """)
+}
+
+fn volume_frame() -> List<Micros> { nec_frame(2)[..67] + [40_020] }
+
+fn volume_hold(rounds: Int) -> List<Micros> {
+  press(volume_frame(), [9000, 2250, 560, 96_190], rounds)
+}
+
+test "a real hold beats two quick presses" with scenarios {
+  presses = [volume_hold(0), volume_hold(5), press([], volume_frame(), 2)]
+  with_tool(() => {
+    write_file("in", captures_text("volume", presses))
+    report = run_command("in -o out").stdout
+    expect report.contains("0  volume    2 of 3       68       4 ")
+    expect report.contains("Rejected line 3 (volume): pulse 70 is 4500 us")
+  })
 }
