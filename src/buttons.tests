@@ -1,6 +1,6 @@
 import random
 import ./pulses { Micros }
-import ./remotes { at_speed, dish, jvc_frame, nec, noisy, numbered, press, sony }
+import ./remotes { at_speed, dish, jvc_frame, nec, nec_frame, noisy, numbered, press, sony }
 import ./shapes { Shape }
 
 test "noise averages out" {
@@ -243,4 +243,27 @@ test "a longer opening isn't tried for a button that has a majority" {
   presses = [flashes(1000, 1400, 3), flashes(1000, 1400, 3), flashes(900, 1300, 3)]
   button = learn(numbered(presses), 20)
   expect button.code.shape == Shape { opening: 0, repeat: 6 } and button.accepted.size == 2
+}
+
+test "of captures that each agree with the taps, the one held for most rounds wins" (seed: u64) {
+  var rng = random.new(seed)
+  frame = nec_frame(u8(rng.below(256)))
+  (still_held, other) = (random_frame(4000, edit rng), random_frame(2000, edit rng))
+  rounds = 3 + rng.below(5)
+  taps = List.filled(2 + rng.below(3), press(frame, [], 0))
+  hold = press(frame, still_held, rounds)
+  quick_presses = press([], frame, 2 + rng.below(rounds - 2))
+  var presses = taps + [hold, quick_presses]
+
+  // A shorter hold that's as large a group doesn't give the quick presses their chance.
+  if other.size == still_held.size { presses.push(press(frame, other, 2)) }
+
+  button = learn(shuffled(presses, edit rng), 20)
+  expect button.code.shape.repeat == still_held.size
+  expect button.accepted.any(capture => capture.pulses.size == hold.size)
+}
+
+test "a repeat that's heard as often in each of two groups is settled by their sizes" {
+  presses = [nec(7, 0), nec(7, 2), press([], nec_frame(7), 2)]
+  expect learn(numbered(presses), 20).code.shape == Shape { opening: 0, repeat: 68 }
 }

@@ -75,18 +75,32 @@ fn agree_in(shape: Shape, presses: [List<Micros>], tolerance: Tolerance) -> Bool
   heard.all(pulses => share_a_length(pulses, tolerance))
 }
 
-// Tries every group that has one of the leaders in it. Returns the most members that agree.
+// A group that agrees, and the most times that one of its members has the repeat.
+data Group { shape: Shape, count: Int, rounds: Int }
+
+fn rounds_heard(shape: Shape, pulses: [Micros]) -> Int {
+  var rounds = 0
+  while shape.repeat > 0 and shape.size() + rounds * shape.repeat <= pulses.size + 1 { rounds += 1 }
+  rounds
+}
+
+// Tries every group that has one of the leaders in it. Returns the one with most members, and then
+// most rounds.
 fn most_agreeing(
   shape: Shape,
   presses: [List<Micros>],
   is_leader: [Bool],
   tolerance: Tolerance,
-) -> Int {
-  var most = 0
+) -> Group {
+  var most = Group { shape, count: 0, rounds: 0 }
   for chosen in 1..1 << presses.size {
     members = List.filled_by(presses.size, at => at).filter(at => (chosen >> at) % 2 == 1)
-    if members.size <= most or not members.any(at => is_leader[at]) { continue }
-    if agree_in(shape, members.map(at => presses[at]), tolerance) { most = members.size }
+    if members.size < most.count or not members.any(at => is_leader[at]) { continue }
+    rounds = members.map(at => rounds_heard(shape, presses[at])).max() else 0
+    if members.size == most.count and rounds <= most.rounds { continue }
+    if agree_in(shape, members.map(at => presses[at]), tolerance) {
+      most = Group { shape, count: members.size, rounds }
+    }
   }
 
   most
@@ -95,20 +109,28 @@ fn most_agreeing(
 // Tries every group, in the shape that each of its members has in `shapes`. Returns how many
 // members the winner has by the rules in NOTES.md, and how many pulses it has to store.
 fn best_in_shapes(shapes: [Shape], presses: [List<Micros>], tolerance: Tolerance) -> (Int, Int) {
-  var best_count = 0, best = shapes[0]
-  for shape in shapes.sorted_by(each_shape => (each_shape.size(), each_shape.opening)) {
-    count = most_agreeing(shape, presses, shapes.map(own => own == shape), tolerance)
-    fits_both = presses.filter(pulses => [best, shape].all(it => agree_in(it, [pulses], tolerance)))
-    is_settled = 2 * best_count > presses.size
-      and best.repeat > 0
-      and fits_both.any(pulses => pulses.size + 1 >= shape.size())
-    if count > best_count and not is_settled {
-      best_count = count
-      best = shape
-    }
+  groups = shapes.sorted_by(shape => (shape.size(), shape.opening)).map(shape => {
+    most_agreeing(shape, presses, shapes.map(own => own == shape), tolerance)
+  })
+
+  var best = groups[0]
+  for group in groups {
+    fits_both = presses.filter(pulses => {
+      [best.shape, group.shape].all(it => agree_in(it, [pulses], tolerance))
+    })
+
+    is_settled = 2 * best.count > presses.size
+      and best.shape.repeat > 0
+      and fits_both.any(pulses => pulses.size + 1 >= group.shape.size())
+    if group.count > best.count and not is_settled { best = group }
   }
 
-  (best_count, best.size())
+  tied = [best] + groups.filter(group => group.count == best.count)
+  unbeaten = tied.filter(group => {
+    tied.all(other => other.shape.repeat == group.shape.repeat or other.rounds <= group.rounds)
+  })
+
+  (best.count, unbeaten[0].shape.size())
 }
 
 fn one_round_longer(shape: Shape) -> Shape { Shape { ..shape, opening: shape.size() } }
