@@ -16,8 +16,6 @@
   tolerance of both. At the default 20%, clean NEC captures store 1,690 and 2,250 us as 1,802, and
   RC-MM's 444 and 611, which are different bits, as 491. A lower tolerance keeps them apart, and
   more lengths would cost 3 bytes each.
-- **Should one capture be enough to set the repeat?** It is, so two quick NEC presses on one line,
-  among taps, make the whole frame repeat. They even beat one real hold, which is then the stray.
 - **Should the searches give up after a time?** They don't. README.md says which inputs are slow, and
   all are far larger than a person would capture.
 - **If the largest group needs more than 16 lengths, should a smaller majority be tried?** It isn't.
@@ -42,9 +40,11 @@
 - Names that differ only in their spaces, in invisible characters or in how an accent is encoded are
   refused, and so is a name with a byte order mark. Names that differ in case are different buttons.
 - The largest group of captures that agree is accepted, in whatever order the lines come. A group
-  agrees if one code could replay them all, with the opening and repeat of one of them. Of two groups
-  of the same size, the one that stores fewer pulses wins.
-- But a majority that repeats keeps its opening and repeat against a larger group that would store
+  agrees if one code could replay them all, with the opening and repeat of one of them.
+- Of two groups of the same size whose repeats differ in length, the one whose repeat is heard more
+  times in a single capture wins, and no repeat counts as zero. Of the groups that none beats in that
+  way, the one that stores fewest pulses wins.
+- A majority that repeats keeps its opening and repeat against a larger group that would store
   more, if some capture fits both and has all that the larger group would store. The extra pulses
   would only be more rounds, with a glitch in them.
 - Before a button is refused for want of a majority, each capture's split is also tried with the

@@ -11,6 +11,20 @@ pub data Consensus { shape: Shape, windows: List<Window>, members: List<Size> }
 // may lead a group if that shape is its own.
 data Candidate { member: Size, windows: List<Window>, may_lead: Bool }
 
+// A button's captures, each with the shape that it may lead a group in, if any. Ties are settled by
+// `order`, which goes by their pulses, so that the order of the lines makes no difference.
+type Search {
+  captures: [Capture],
+  own_shapes: List<Shape?>,
+  order: List<Size>,
+  tolerance: Tolerance,
+}
+  claim @own_shapes.size == @captures.size and every member, own in @own_shapes {
+    if own is some(shape) {
+      shows_group_shape(@captures[member].pulses, shape.opening, shape.repeat)
+    }
+  }
+
 // Returns the best group that agrees in the shape of one of its members. If that's no majority, the
 // first round may be what they differ in, so each shape is also tried with that in its opening.
 // Returns none if the group would have fewer than `at_least` members.
@@ -19,59 +33,13 @@ pub fn find_consensus(captures: [Capture], tolerance: Tolerance, at_least: Int =
     any capture in captures { consensus.is_led_by(capture, tolerance) }
   }
 
-  own_shapes = shapes_of(captures, tolerance)
-  best = best_group(captures, own_shapes, tolerance, at_least)
+  search = Search(captures, tolerance)
+  best = search.best_group(at_least)
   if best is some(group) and 2 * group.members.size > captures.size { return best }
 
-  longer_shapes = own_shapes.map(shape => (try shape).with_longer_opening())
+  longer_shapes = search.own_shapes.map(shape => (try shape).with_longer_opening())
   to_win = if best is some(group) { group.members.size + 1 } else { at_least }
-  best_group(captures, longer_shapes, tolerance, to_win) else best
-}
-
-fn shapes_of(captures: [Capture], tolerance: Tolerance) -> List<Shape?> {
-  captures.map(capture => some(find_shape(capture.pulses, tolerance)))
-}
-
-// Each capture is evidence for the shape that it has been given, if any.
-spec fn are_shown(own_shapes: [Shape?], captures: [Capture]) -> Bool {
-  own_shapes.size == captures.size and every member, own in own_shapes {
-    if own is some(shape) {
-      shows_group_shape(captures[member].pulses, shape.opening, shape.repeat)
-    }
-  }
-}
-
-// Returns the largest group, and of those the one with the smallest shape. But a majority that
-// repeats doesn't give way to a shape that only adds noise to it.
-fn best_group(
-  captures: [Capture],
-  own_shapes: [Shape?],
-  tolerance: Tolerance,
-  at_least: Int,
-) -> Consensus? {
-  proved require are_shown(own_shapes, captures)
-  claim if result is some(consensus) {
-    any capture in captures { consensus.is_led_by(capture, tolerance) }
-  }
-
-  var shapes = own_shapes.filter_map(own => own).sorted_by(shape => (shape.size(), shape.opening))
-  shapes.dedup()
-
-  order = in_order_of_pulses(captures)
-  var best: Consensus? = none, to_win = at_least
-  for shape in shapes {
-    if captures.count(capture => shape.allows(capture.pulses.size)) < to_win { continue }
-    if best is some(smaller) and 2 * smaller.members.size > captures.size {
-      if only_adds_noise(shape, smaller.shape, captures, tolerance) { continue }
-    }
-
-    candidates = candidates_for(shape, captures, own_shapes, order, tolerance)
-    group = largest_group(candidates, to_win) else continue
-    to_win = group.size + 1
-    best = agreed(shape, candidates, group)
-  }
-
-  best
+  Search { ..search, own_shapes: longer_shapes }.best_group(to_win) else best
 }
 
 // Returns the largest group that agrees in this shape, which has to be one of its members' own.
@@ -85,37 +53,111 @@ pub fn find_consensus_in(
     consensus.shape == shape and any capture in captures { consensus.is_led_by(capture, tolerance) }
   }
 
-  own_shapes = shapes_of(captures, tolerance)
-  candidates = candidates_for(shape, captures, own_shapes, in_order_of_pulses(captures), tolerance)
-  agreed(shape, candidates, try largest_group(candidates, at_least))
+  search = Search(captures, tolerance)
+  search.largest_among(search.candidates(shape), shape, at_least)
 }
 
-// Ties are settled by the pulses, so that the order of the lines makes no difference.
-fn in_order_of_pulses(captures: [Capture]) -> List<Size> {
-  List<Size>
-    .filled_by(captures.size, member => member)
-    .sorted_by(member => captures[member].pulses[..])
+fn Search.new(captures: [Capture], tolerance: Tolerance) -> Search {
+  own_shapes = captures.map(capture => some(find_shape(capture.pulses, tolerance)))
+  var order = List<Size>.filled_by(captures.size, member => member)
+  order.sort_by(member => captures[member].pulses[..])
+  Search { captures, own_shapes, order, tolerance }
 }
 
-fn candidates_for(
-  shape: Shape,
-  captures: [Capture],
-  own_shapes: [Shape?],
-  order: [Size],
-  tolerance: Tolerance,
-) -> List<Candidate> {
-  claim every candidate in result {
-    candidate.member < captures.size
-      and candidate.member < own_shapes.size
-      and suit(candidate.windows, shape, captures[candidate.member], tolerance)
-      and if candidate.may_lead { own_shapes[candidate.member] == shape }
+spec fn Search.has_leader_of(self, consensus: Consensus) -> Bool {
+  any capture in @captures { consensus.is_led_by(capture, @tolerance) }
+}
+
+// Returns the largest group, and of those the one with the smallest shape, unless another's repeat
+// is heard more. But a majority that repeats doesn't give way to a shape that only adds noise.
+fn Search.best_group(self, at_least: Int) -> Consensus? {
+  claim if result is some(consensus) { @has_leader_of(consensus) }
+
+  var shapes = @own_shapes.filter_map(own => own).sorted_by(shape => (shape.size(), shape.opening))
+  shapes.dedup()
+
+  var best: Consensus? = none, to_win = at_least
+  for shape in shapes {
+    if @captures.count(capture => shape.allows(capture.pulses.size)) < to_win { continue }
+    if best is some(smaller) and 2 * smaller.members.size > @captures.size {
+      if only_adds_noise(shape, smaller.shape, @captures, @tolerance) { continue }
+    }
+
+    group = @largest_among(@candidates(shape), shape, to_win) else continue
+    to_win = group.members.size + 1
+    best = group
   }
 
-  order.filter_map(member => {
-    if not shape.allows(captures[member].pulses.size) { return none }
-    windows = try folded(captures[member], shape, tolerance)
-    Candidate { member, windows, may_lead: own_shapes[member] == shape }
+  @settle_tie(try best, shapes)
+}
+
+// Two quick presses look like a frame that repeats, but a real hold has its repeat more times.
+fn Search.settle_tie(self, smallest: Consensus, shapes: [Shape]) -> Consensus {
+  claim result == smallest or @has_leader_of(result)
+
+  size = smallest.members.size
+  rounds = @most_rounds(smallest)
+  is_beaten = shapes.any(shape => {
+    shape.repeat != smallest.shape.repeat
+      and @captures.any(capture => shape.rounds_in(capture.pulses.size) > rounds)
+      and @longest_held(shape, size) is some(other)
+      and @beats(other, smallest)
   })
+
+  if not is_beaten { return smallest }
+
+  // Each shape gets its best chance, so the smallest may still win with another group.
+  tied = shapes.filter_map(shape => @longest_held(shape, size))
+  tied.min_by(group => (tied.any(other => @beats(other, group)), group.shape != smallest.shape))
+    else panic("a group has beaten the smallest")
+}
+
+fn Search.beats(self, one: Consensus, other: Consensus) -> Bool {
+  one.shape.repeat != other.shape.repeat and @most_rounds(one) > @most_rounds(other)
+}
+
+fn Search.most_rounds(self, group: Consensus) -> Int {
+  group.members.map(member => group.shape.rounds_in(@captures[member].pulses.size)).max()
+    else panic("a group has a leader")
+}
+
+// If the shape's largest groups have this size, returns the one with the longest capture.
+fn Search.longest_held(self, shape: Shape, size: Size) -> Consensus? {
+  claim if result is some(consensus) { @has_leader_of(consensus) }
+
+  candidates = @candidates(shape)
+  if (try largest_group(candidates, size)).size > size { return none }
+  for longest in candidates.sorted_by(candidate => -@captures[candidate.member].pulses.size) {
+    allies = candidates.filter(candidate => can_agree(candidate.windows, longest.windows))
+    if @largest_among(allies, shape, size) is some(group) { return group }
+  }
+
+  none
+}
+
+fn Search.candidates(self, shape: Shape) -> List<Candidate> {
+  claim every candidate in result { @is_candidate(candidate, shape) }
+
+  @order.filter_map(member => {
+    if not shape.allows(@captures[member].pulses.size) { return none }
+    windows = try folded(@captures[member], shape, @tolerance)
+    Candidate { member, windows, may_lead: @own_shapes[member] == shape }
+  })
+}
+
+spec fn Search.is_candidate(self, candidate: Candidate, shape: Shape) -> Bool {
+  candidate.member < @captures.size
+    and suit(candidate.windows, shape, @captures[candidate.member], @tolerance)
+    and if candidate.may_lead {
+      shows_group_shape(@captures[candidate.member].pulses, shape.opening, shape.repeat)
+    }
+}
+
+fn Search.largest_among(self, candidates: [Candidate], shape: Shape, at_least: Int) -> Consensus? {
+  proved require every candidate in candidates { @is_candidate(candidate, shape) }
+  claim if result is some(consensus) { consensus.shape == shape and @has_leader_of(consensus) }
+
+  agreed(shape, candidates, try largest_group(candidates, at_least))
 }
 
 // If a capture has all of the larger shape, and the smaller one's repeat replays it too, then what

@@ -36,6 +36,11 @@ pub fn Shape.allows(self, pulse_count: Size) -> Bool {
 // Whether this many pulses reach the end of the first round, less its gap.
 pub fn Shape.is_heard_in(self, pulse_count: Size) -> Bool { pulse_count >= @size() - 1 }
 
+// How many whole rounds of the repeat this many pulses have, less the last gap.
+pub fn Shape.rounds_in(self, pulse_count: Size) -> Int {
+  if @repeat == 0 { 0 } else { (pulse_count + 1 - @opening) / @repeat }
+}
+
 // An off that ends a frame.
 spec fn is_gap(pulses: [Int], at: Int) -> Bool {
   0 <= at < pulses.size
