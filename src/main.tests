@@ -188,11 +188,40 @@ fn volume_hold(rounds: Int) -> List<Micros> {
 }
 
 test "a real hold beats two quick presses" with scenarios {
-  presses = [volume_hold(0), volume_hold(5), press([], volume_frame(), 2)]
-  with_tool(() => {
-    write_file("in", captures_text("volume", presses))
-    report = run_command("in -o out").stdout
-    expect report.contains("0  volume    2 of 3       68       4 ")
-    expect report.contains("Rejected line 3 (volume): pulse 70 is 4500 us")
-  })
+  expect_report(
+    captures_text("volume", [volume_hold(0), volume_hold(5), press([], volume_frame(), 2)]),
+    """
+      #  button  accepted  opening  repeat  lengths  new bytes  new error  old bytes  old error
+      0  volume    2 of 3       68       4        7         62       0.0%         62       0.0%
+
+      Rejected line 3 (volume): pulse 70 is 4500 us, and not about 2250.
+      Wrote 1 button in 63 of 1024 bytes. The old packer needs 63 bytes for 1.
+      """,
+  )
+}
+
+const rc_mm_buttons = "a: 167 444 167 611 167 778 167\nb: 167 611 167 444 167 778 167\n"
+
+test "lengths that a remote keeps apart stay apart" with scenarios {
+  expect_report(captures_text("volume", [volume_hold(3)]) + rc_mm_buttons, """
+    #  button  accepted  opening  repeat  lengths  new bytes  new error  old bytes  old error
+    0  volume    1 of 1       68       4        7         62       0.0%         62       0.0%
+    1  a         1 of 1        7       0        4         21       0.0%         21       0.0%
+    2  b         1 of 1        7       0        4         21       0.0%         21       0.0%
+
+    Wrote 3 buttons in 105 of 1024 bytes. The old packer needs 105 bytes for 3.
+    """)
+}
+
+test "a band begins at a length that's more than a tenth above the one before" with scenarios {
+  expect_report(
+    "near: 1000 1100 1000\napart: 2000 2201 2000\n",
+    """
+      #  button  accepted  opening  repeat  lengths  new bytes  new error  old bytes  old error
+      0  near      1 of 1        3       0        1         10       6.1%         10       9.1%
+      1  apart     1 of 1        3       0        2         13       0.0%         10       9.2%
+
+      Wrote 2 buttons in 24 of 1024 bytes. The old packer needs 21 bytes for 2.
+      """,
+  )
 }
