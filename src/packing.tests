@@ -3,7 +3,7 @@ import random
 import ./codes { Mismatch }
 import ./legacy { Legacy }
 import ./pulses { Micros }
-import ./remotes { at_speed, captures_text, dish, pioneer }
+import ./remotes { at_speed, captures_text, dish, pioneer, press, share_a_length }
 
 fn held(text: Str, number: u8) -> List<i32> { Legacy.expand(pack(text, 20, 1024).file, number, 1) }
 
@@ -76,4 +76,82 @@ test "cut-off captures that side with one hold don't hide a majority of holds" {
   hold = dish(1, 3)
   slow_start: List<Micros> = [480, 7320, 480]
   expect tapped([at_speed(hold, 87), hold, hold, slow_start, slow_start]).size == dish(1, 1).size
+}
+
+// The accepted pulses that one stored pulse replays, and the length that the expander sends for it.
+data Stored { pulses: List<Micros>, sent: Int }
+
+fn Stored.is_above(self, other: Stored, percent: Int) -> Bool {
+  100 * @pulses.sum() * other.pulses.size > percent * other.pulses.sum() * @pulses.size
+}
+
+// The bands that NOTES.md describes, of what the file really stores for its first button.
+fn bands_in(packing: Packing) -> List<List<Stored>> {
+  button = packing.buttons[0].button
+  shape = button.code.shape
+  sent = Legacy.expand(packing.file, 0, 1)[..shape.size()]
+  var stored = sent.map(pulse => Stored { pulses: [], sent: Int(pulse).abs() })
+  for capture in button.accepted {
+    var place = 0
+    for pulse in capture.pulses {
+      stored[place].pulses.push(pulse)
+      place = if place + 1 < stored.size { place + 1 } else { shape.opening }
+    }
+  }
+
+  stored.retain(it => not it.pulses.is_empty())
+  stored.sort_with((one, other) => other.is_above(one, 100))
+  var bands = List<List<Stored>>()
+  for at, it in stored {
+    if at == 0 or it.is_above(stored[at - 1], 110) { bands.push([]) }
+    bands[bands.size - 1].push(it)
+  }
+
+  bands
+}
+
+// Takes the stored pulses by their shortest, and starts a length whenever the last one won't do.
+fn fewest_for(band: [Stored], tolerance: Tolerance) -> Int {
+  var count = 1, sharing = List<Micros>()
+  for it in band.sorted_by(each_one => each_one.pulses.min() else 0) {
+    sharing.extend(it.pulses)
+    if not share_a_length(sharing, tolerance) {
+      count += 1
+      sharing = copy it.pulses
+    }
+  }
+
+  count
+}
+
+// Taps and holds of a remote whose lengths are near to each other, with some noise.
+fn crowded_presses(edit rng: random.Rng) -> List<List<Micros>> {
+  lengths = List<Micros>.filled_by(2 + rng.below(6), _ => 400 + rng.below(800))
+  frames = List<List<Micros>>.filled_by(2, _ => {
+    List<Micros>.filled_by(1 + 2 * rng.below(6), _ => lengths[rng.below(lengths.size)])
+      + [20_000 + rng.below(8000)]
+  })
+
+  noise = rng.below(12)
+  List.filled_by(1 + rng.below(5), _ => {
+    press(frames[0], frames[1], rng.below(5))
+      .map(pulse => pulse * (100 - noise + rng.below(2 * noise + 1)) / 100)
+  })
+}
+
+test "bands share no length, and each has as few as it can" (seed: u64) {
+  var rng = random.new(seed)
+  for tolerance in [5, 10, 20, 30, 60] {
+    text = captures_text("a", crowded_presses(edit rng))
+    packing = pack(text, tolerance, 1024) catch :refused(_) { continue }
+    var used = Set<Int>()
+    for band in bands_in(packing) {
+      own = Set.of(band.map(it => it.sent))
+      expect not used.has_any(own)
+      expect own.size == fewest_for(band, tolerance)
+      used.add_all(own)
+    }
+
+    expect packing.buttons[0].button.code.lengths.size == used.size
+  }
 }
