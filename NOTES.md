@@ -12,10 +12,6 @@
   in legacy/ircode.h, and the memory is 1,024 bytes unless `--memory` says otherwise.
 - **Should a quick tap send the repeating part a least number of times?** Some Sony devices want three
   frames. The file has no such count, so that's left to how long the controller holds the button.
-- **Should lengths that the remote keeps apart stay apart?** They don't if one length is within the
-  tolerance of both. At the default 20%, clean NEC captures store 1,690 and 2,250 us as 1,802, and
-  RC-MM's 444 and 611, which are different bits, as 491. A lower tolerance keeps them apart, and
-  more lengths would cost 3 bytes each.
 - **Should the searches give up after a time?** They don't. README.md says which inputs are slow, and
   all are far larger than a person would capture.
 - **If the largest group needs more than 16 lengths, should a smaller majority be tried?** It isn't.
@@ -30,6 +26,7 @@
 5. More than half of my captures of a button agree with its code, and I'm told of each that doesn't.
 6. If the packing fails, the button file that I had is still there, whole.
 7. If most of my captures show a button's command, a tap sends it.
+8. Lengths in different bands stay apart, unless I'm warned for that button.
 
 ## Other rules
 - Buttons are numbered in the order that they're first named. If one is refused, nothing is written.
@@ -68,8 +65,13 @@
   shorter ones are strays that end too soon. With no such majority, they count as taps.
 - A capture of a repeating button may stop anywhere after one tap. Captures of a button that doesn't
   repeat have to have the same number of pulses.
-- A button gets as few lengths as the tolerance allows, each as near to its group's average as it can
-  be. So a wide tolerance can merge lengths that the remote keeps apart.
+- Each stored pulse has the average of the accepted pulses that it replays. A button's averages are
+  sorted, ons and offs together, and a band begins at each that's more than 10% above the one before,
+  whatever the tolerance. A round that has joined the opening has averages of its own.
+- Each band gets as few lengths as the tolerance allows, each as near to its group's average as it
+  can be. If a shorter band already has that length, it takes the nearest one that's free.
+- A button that would need more than 16 lengths that way shares lengths: it's grouped as if it were
+  all one band. It gets a warning, after the rejected lines and before the other warnings.
 - Buttons that can't be told apart at the tolerance get a warning, and are still written.
 - The format holds 255 buttons, each with 16 lengths and 65,535 stored pulses of up to 16,777,215 us.
 - The old packer takes one capture, so it's given the longest accepted one, with the same tolerance.

@@ -1,8 +1,8 @@
 // Learns a button from its captures. The consensus and the grouping only propose a code. Which
 // captures are accepted is decided here, by comparing each one with that code.
 import ./codes { Code, Mismatch, max_pulses }
-import ./consensus { Consensus, find_consensus, find_consensus_in }
-import ./grouping { group }
+import ./consensus { Consensus, find_consensus, find_consensus_in, windows_of }
+import ./grouping { group, group_by_band }
 import ./pulses { Capture, Tolerance }
 import ./shapes { Shape, shows_group_shape, shows_shape, shows_split }
 
@@ -43,6 +43,7 @@ const max_counted_captures = 32
 
 pub type Refusal = no_majority(agreeing: Int) | too_many_lengths(Int) | too_many_pulses(Int)
 
+// The button gets as few lengths as the tolerance allows.
 pub fn learn(captures: [Capture], tolerance: Tolerance) -> Button {
   claim if succeeds { result.tolerance == tolerance }
 
@@ -57,6 +58,50 @@ pub fn learn(captures: [Capture], tolerance: Tolerance) -> Button {
 
   proposed = propose(captures, tolerance)
   code = with_whole_tap(proposed, captures, tolerance)
+  judge(code, captures, tolerance, capture => proposed.mismatch(capture, tolerance) is none)
+}
+
+// The same button, with lengths of its own for each band. Returns none if it can't have those.
+pub fn Button.with_lengths_apart(self, captures: [Capture]) -> Button? {
+  proved require @divides(captures)
+  claim if result is some(button) { button.tolerance == @tolerance and button.divides(captures) }
+
+  shape = @code.shape
+  var code = Code(shape, try group_by_band(windows_of(shape, @accepted, @tolerance)))
+
+  // Shared lengths may have hidden that the opening doesn't end with a round.
+  if code.may_hide_command(@tolerance) and replays_whole_majority(code, captures, @tolerance) {
+    code = joined(try code_of_whole_captures(shape, captures, @tolerance)) catch _ { return none }
+  }
+
+  button = judge(code, captures, @tolerance, capture => {
+    @strays.all(stray => stray.capture.line != capture.line or stray.mismatch is :too_short)
+  })
+
+  // If a round has joined, or the new lengths replay one more capture, the averages have changed.
+  is_settled = code.shape == shape and button.accepted.size == @accepted.size
+  if is_settled { button } else { button.with_lengths_apart(captures) }
+}
+
+// Accepts the captures that the code replays. One that agreed with an earlier code, but is too
+// short for this one, had no say in its lengths. It may miss one, but that isn't why it was left
+// out.
+fn judge(
+  take code: Code,
+  captures: [Capture],
+  tolerance: Tolerance,
+  agreed_before: fn(Capture) -> Bool,
+) -> Button {
+  proved require is_shaped_from(code, captures, tolerance)
+  proved require if code.may_hide_command(tolerance) {
+    not replays_whole_majority(code, captures, tolerance)
+  }
+
+  claim result.tolerance == tolerance and result.divides(captures)
+  claim every capture in captures {
+    result.accepted.has(capture) or any stray in result.strays { stray.capture == capture }
+  }
+
   var accepted = List<Capture>(), strays = List<Stray>()
   for done, capture in captures {
     invariant accepted == captures[..done].filter(earlier => code.replays(earlier, tolerance))
@@ -64,9 +109,7 @@ pub fn learn(captures: [Capture], tolerance: Tolerance) -> Button {
       == captures[..done].filter(earlier => not code.replays(earlier, tolerance))
 
     if code.mismatch(capture, tolerance) is some(mismatch) {
-      // It had no say in the lengths, so it may miss one, but that isn't why it was left out.
-      is_cut_off =
-        not code.shape.allows(capture.pulses.size) and proposed.mismatch(capture, tolerance) is none
+      is_cut_off = not code.shape.allows(capture.pulses.size) and agreed_before(capture)
       strays.push(Stray { capture, mismatch: if is_cut_off { :too_short } else { mismatch } })
     } else {
       accepted.push(capture)

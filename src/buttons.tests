@@ -267,3 +267,36 @@ test "a repeat that's heard as often in each of two groups is settled by their s
   presses = [nec(7, 0), nec(7, 2), press([], nec_frame(7), 2)]
   expect learn(numbered(presses), 20).code.shape == Shape { opening: 0, repeat: 68 }
 }
+
+fn apart(presses: [List<Micros>], tolerance: Tolerance = 20) -> Button? {
+  captures = numbered(presses)
+  learn(captures, tolerance).with_lengths_apart(captures)
+}
+
+fn after_lead_in(pulses: [Micros]) -> List<Micros> { [9000, 30_000] + pulses }
+
+test "a round that has joined the opening has averages of its own" {
+  button = apart([after_lead_in(flashes(1000, 1300, each(2, 3)))]) else panic("it has five bands")
+  expect button.code.shape == Shape { opening: 8, repeat: 6 }
+  expect [2, 8, 13].map(at => button.code.pulse(at) else 0) == [1000, 1300, 30_000]
+}
+
+test "a capture that only the bands' lengths replay is accepted, and counts in their averages" {
+  presses = [1000, 1000, 850].map(first => after_lead_in(flashes(first, 1300, 3)))
+  expect learn(numbered(presses), 20).accepted.size == 2
+  button = apart(presses) else panic("it has five bands")
+  expect button.accepted.size == 3 and button.code.pulse(2) == 950
+}
+
+test "a round joins the opening if only shared lengths hid the difference" {
+  hold = press([167, 444, 167, 444, 167, 30_000], [167, 778, 167, 611, 167, 30_000], 3)
+  expect learn(numbered([hold]), 20).code.shape == Shape { opening: 6, repeat: 6 }
+  expect apart([hold])?.code.shape == Shape { opening: 12, repeat: 6 }
+}
+
+test "a button does without its bands if they'd make its tap unlike its repeat" {
+  hold =
+    after_lead_in(press([900, 800, 850, 800, 800, 30_000], [1100, 800, 850, 800, 800, 30_000], 1))
+  expect learn(numbered([hold]), 10).code.shape == Shape { opening: 8, repeat: 6 }
+  expect apart([hold], 10) is none
+}

@@ -57,6 +57,18 @@ pub fn find_consensus_in(
   search.largest_among(search.candidates(shape), shape, at_least)
 }
 
+// Returns the windows of captures that are known to agree in this shape.
+pub fn windows_of(shape: Shape, captures: [Capture], tolerance: Tolerance) -> List<Window> {
+  claim every capture in captures { suit(result, shape, capture, tolerance) }
+
+  var windows = List<Window>()
+  for capture in captures {
+    narrow(edit windows, folded(capture, shape, tolerance) else panic("each fits the shape"))
+  }
+
+  windows
+}
+
 fn Search.new(captures: [Capture], tolerance: Tolerance) -> Search {
   own_shapes = captures.map(capture => some(find_shape(capture.pulses, tolerance)))
   var order = List<Size>.filled_by(captures.size, member => member)

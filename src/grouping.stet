@@ -1,7 +1,8 @@
 // Groups similar pulses, so that a few stored lengths can stand in for all of them.
 import ./pulses { Micros, Window }
 
-pub const max_lengths = 16  // A reference has four bits.
+pub const max_lengths = 16    // A reference has four bits.
+const band_step_percent = 10  // Averages that are further apart than this are different lengths.
 
 pub data Grouping { lengths: List<Micros>, references: List<Size> }
 pub data TooManyLengths { needed: Int }
@@ -18,6 +19,91 @@ pub fn group(windows: [Window]) -> Grouping {
   for _ in 0..2 { lengths = centered(windows, assign(windows, lengths)) }
 
   assign(windows, lengths)
+}
+
+// The same, but each band gets lengths of its own. Returns none if there would be too many, or if
+// the tolerance leaves a band only a length that another has.
+pub fn group_by_band(windows: [Window]) -> Grouping? {
+  claim if result is some(grouping) { grouping.suits(windows) }
+
+  bands = bands_of(windows)
+  places = List<Size>.filled_by(windows.size, place => place)
+  var lengths = List<Micros>(), references = List<Size>.filled(windows.size, 0)
+  for band in 0..(bands.max() else 0) + 1 {
+    invariant references.size == windows.size and every place, window in windows {
+      if bands[place] < band {
+        references[place] < lengths.size and window.has(lengths[references[place]])
+      }
+    }
+
+    members = places.filter(place => bands[place] == band).map(place => windows[place])
+    own = try lengths_for_band(members, lengths)
+    references = places.map(place => {
+      if bands[place] == band {
+        lengths.size + nearest(windows[place], own)
+      } else {
+        references[place]
+      }
+    })
+
+    lengths.extend(own)
+    if lengths.size > max_lengths { return none }
+  }
+
+  Grouping { lengths, references }
+}
+
+fn lengths_for_band(windows: [Window], taken: [Micros]) -> List<Micros>? {
+  claim if result is some(lengths) { serves(lengths, windows) }
+
+  grouping = group(windows) catch _ { return none }
+  var lengths = List<Micros>()
+  for done, length in grouping.lengths {
+    invariant lengths.size == done and every at in 0..done {
+      every window in windows {
+        if window.has(grouping.lengths[at]) { window.has(lengths[at]) }
+      }
+    }
+
+    lengths.push(try nearest_free(length, windows, taken))
+  }
+
+  lengths
+}
+
+// The tolerance can push the lengths of two bands to the same value. Then the later one gives way.
+fn nearest_free(length: Micros, windows: [Window], taken: [Micros]) -> Micros? {
+  claim if result is some(free) {
+    every window in windows {
+      if window.has(length) { window.has(free) }
+    }
+  }
+
+  for step in 0..=taken.size {
+    for near in [length + step, length - step] {
+      free = Micros.of(near) else continue
+      if taken.has(free) { continue }
+      if windows.all(window => window.has(free) or not window.has(length)) { return free }
+    }
+  }
+
+  none
+}
+
+// Returns each window's band. They're numbered from the shortest average up.
+fn bands_of(windows: [Window]) -> List<Size> {
+  claim result.size == windows.size
+
+  var order = List<Size>.filled_by(windows.size, place => place)
+  order.sort_with((one, other) => windows[other].is_above(windows[one]))
+  var bands = List<Size>.filled(windows.size, 0)
+  for at in 1..order.size {
+    (before, place) = (order[at - 1], order[at])
+    is_new = windows[place].is_above(windows[before], band_step_percent)
+    bands[place] = bands[before] + if is_new { 1 } else { 0 }
+  }
+
+  bands
 }
 
 pub spec fn Grouping.suits(self, windows: [Window]) -> Bool {

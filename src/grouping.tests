@@ -49,3 +49,40 @@ test "no smaller set of lengths would do" (captured: List<Small>, percent: Toler
 
   expect group(captured.map(pulse => Window(pulse, percent))).lengths.size == fewest
 }
+
+fn window_of(captured: [Micros]) -> Window {
+  var window = Window(captured[0], 20)
+  for pulse in captured[1..] {
+    window = window.shared_with(Window(pulse, 20)) else panic("these share a length")
+  }
+
+  window
+}
+
+fn lengths_by_band(places: [List<Micros>]) -> List<Micros>? {
+  group_by_band(places.map(captured => window_of(captured)))?.lengths
+}
+
+test "a band goes on while each average is near the one before" {
+  expect lengths_by_band([[1000], [1100], [1210], [1332]]) == [1103, 1332]
+
+  wide = List<Micros>.filled_by(7, at => 1000 + 100 * at)
+  expect lengths_by_band(wide.map(pulse => [pulse])) == group_pulses(wide, 20).lengths
+}
+
+test "bands go by the exact averages" {
+  expect lengths_by_band([[1000], [1100, 1100, 1101]]) == [1000, 1100]
+  expect lengths_by_band([[1000, 1000, 1001], [1100, 1100, 1101]]) == [1050]
+}
+
+test "sixteen bands fit, and seventeen don't" {
+  places = List<List<Micros>>.filled_by(17, at => [100 << at])
+  expect lengths_by_band(places[..16]) == places[..16].map(captured => captured[0])
+  expect lengths_by_band(places) is none
+}
+
+test "two bands never get one length, even if the tolerance pushes them to it" {
+  short: List<Micros> = [920, 920, 920, 1375]
+  expect lengths_by_band([short, [917, 1300, 1300, 1300]]) == [1100, 1099]
+  expect lengths_by_band([short, [917, 1375, 1375, 1375]]) is none
+}

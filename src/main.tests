@@ -225,3 +225,18 @@ test "a band begins at a length that's more than a tenth above the one before" w
       """,
   )
 }
+
+const ladder = "300 345 397 456 525 603 694 798 918 1055 1214 1396 1605 1846 2123 2441 2807"
+
+test "a button with more than 16 bands shares lengths, with a warning" with scenarios {
+  expect_report(
+    "ladder: {ladder}\n",
+    """
+      #  button  accepted  opening  repeat  lengths  new bytes  new error  old bytes  old error
+      0  ladder    1 of 1       17       0        6         32      15.9%         41      13.1%
+
+      Warning: ladder shares lengths to save room.
+      Wrote 1 button in 33 of 1024 bytes. The old packer needs 42 bytes for 1.
+      """,
+  )
+}

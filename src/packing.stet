@@ -8,7 +8,8 @@ import ./distinct { different_buttons_get_different_codes, keeps_buttons_apart }
 import ./promises { is_packed_from, is_true_account, keeps_promises, stored_button_keeps_promises }
 import ./pulses { Tolerance }
 
-pub data NamedButton { name: Text, button: Button }
+// A button shares lengths if it had to do without its bands.
+pub data NamedButton { name: Text, button: Button, shares_lengths: Bool }
 
 // A button's place in the list is its number in the file.
 pub data Packing { buttons: List<NamedButton>, file: List<u8> }
@@ -38,12 +39,14 @@ pub fn pack(text: Str, tolerance: Tolerance, memory: Size) -> Packing {
       }
     }
 
-    button = learn(presses.captures, tolerance) catch refusal {
+    shared = learn(presses.captures, tolerance) catch refusal {
       refused.push(Refused { name: presses.name, capture_count: presses.captures.size, refusal })
       continue
     }
 
-    buttons.push(NamedButton { name: presses.name, button })
+    apart = shared.with_lengths_apart(presses.captures)
+    shares_lengths = apart is none
+    buttons.push(NamedButton { name: presses.name, button: apart else shared, shares_lengths })
   }
 
   if not refused.is_empty() { fail Problem.refused(refused) }

@@ -3,7 +3,7 @@ import random
 import ./codes { Mismatch }
 import ./legacy { Legacy }
 import ./pulses { Micros }
-import ./remotes { at_speed, captures_text, dish, pioneer, press, share_a_length }
+import ./remotes { at_speed, captures_text, dish, nec, noisy, pioneer, press, share_a_length, sony }
 
 fn held(text: Str, number: u8) -> List<i32> { Legacy.expand(pack(text, 20, 1024).file, number, 1) }
 
@@ -139,11 +139,12 @@ fn crowded_presses(edit rng: random.Rng) -> List<List<Micros>> {
   })
 }
 
-test "bands share no length, and each has as few as it can" (seed: u64) {
+test "unless there's a warning, bands share no length, and each has as few as it can" (seed: u64) {
   var rng = random.new(seed)
   for tolerance in [5, 10, 20, 30, 60] {
     text = captures_text("a", crowded_presses(edit rng))
     packing = pack(text, tolerance, 1024) catch :refused(_) { continue }
+    if packing.buttons[0].shares_lengths { continue }
     var used = Set<Int>()
     for band in bands_in(packing) {
       own = Set.of(band.map(it => it.sent))
@@ -154,4 +155,10 @@ test "bands share no length, and each has as few as it can" (seed: u64) {
 
     expect packing.buttons[0].button.code.lengths.size == used.size
   }
+}
+
+test "noisy presses of real remotes get no warning" (command: u8, seed: u64) {
+  hold = each(nec(command, 3), sony(command, 3), dish(command, 3), pioneer(command, 3))
+  presses = List.filled_by(each(1, 3), at => noisy(hold, seed ^ u64(at)))
+  expect not pack(captures_text("a", presses), 20, 1024).buttons[0].shares_lengths
 }

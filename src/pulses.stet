@@ -40,6 +40,11 @@ pub fn Window.shared_with(self, other: Window) -> Window? {
   Window { low, high, total: @total + other.total, count: @count + other.count }
 }
 
+// Whether this window's average is more than `percent` above the other's. Neither is rounded.
+pub fn Window.is_above(self, other: Window, percent: u8 = 0) -> Bool {
+  100 * i128(@total) * other.count > (100 + i128(percent)) * other.total * @count
+}
+
 // The length in the window that's nearest to the average.
 pub fn Window.best(self) -> Micros {
   claim @has(result)

@@ -24,6 +24,12 @@ pub fn summary(packing: Packing, comparison: Comparison, memory: Size) -> Text {
     }
   }
 
+  for named in packing.buttons {
+    if named.shares_lengths {
+      text.add("Warning: {named.name} shares lengths to save room.\n")
+    }
+  }
+
   text.add(lookalikes(packing.buttons))
   buttons = packing.buttons.size.with_noun("button", "buttons")
   text.add("Wrote {buttons} in {packing.file.size} of {memory} bytes. ")
