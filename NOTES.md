@@ -27,6 +27,7 @@
 6. If the packing fails, the button file that I had is still there, whole.
 7. If most of my captures show a button's command, a tap sends it.
 8. Lengths in different bands stay apart, unless I'm warned for that button.
+9. Keeping them apart never gets a file refused.
 
 ## Other rules
 - Buttons are numbered in the order that they're first named. If one is refused, nothing is written.
@@ -72,6 +73,8 @@
   can be. If a shorter band already has that length, it takes the nearest one that's free.
 - A button that would need more than 16 lengths that way shares lengths: it's grouped as if it were
   all one band. It gets a warning, after the rejected lines and before the other warnings.
+- While the file won't fit, buttons share lengths too, with the same warning, one at a time and last
+  first. One that this wouldn't shrink is skipped. A refusal gives the size after all of that.
 - Buttons that can't be told apart at the tolerance get a warning, and are still written.
 - The format holds 255 buttons, each with 16 lengths and 65,535 stored pulses of up to 16,777,215 us.
 - The old packer takes one capture, so it's given the longest accepted one, with the same tolerance.

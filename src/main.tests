@@ -240,3 +240,37 @@ test "a button with more than 16 bands shares lengths, with a warning" with scen
       """,
   )
 }
+
+test "buttons share lengths, last first, until the file fits" with scenarios {
+  expect_report(
+    rc_mm_buttons + "c: 900 300 900\n",
+    """
+      #  button  accepted  opening  repeat  lengths  new bytes  new error  old bytes  old error
+      0  a         1 of 1        7       0        4         21       0.0%         21       0.0%
+      1  b         1 of 1        7       0        3         18      19.0%         21       0.0%
+      2  c         1 of 1        3       0        2         13       0.0%         13       0.0%
+
+      Warning: b shares lengths to save room.
+      Warning: b can't be told from a at this tolerance.
+      Wrote 3 buttons in 53 of 55 bytes. The old packer needs 56 bytes for 3.
+      """,
+    "--memory 55",
+  )
+}
+
+test "warnings of shared lengths come in order, between the strays and the rest" with scenarios {
+  with_tool(() => {
+    write_file("in", rc_mm_buttons + "ladder: {ladder}\nz: 5\nz: 5\nz: 50\n")
+    expect run_command("in -o out -m 78").stdout.lines()[6..] == [
+      "Rejected line 6 (z): pulse 1 is 50 us, and not about 5.",
+      "Warning: a shares lengths to save room.",
+      "Warning: b shares lengths to save room.",
+      "Warning: ladder shares lengths to save room.",
+      "Warning: b can't be told from a at this tolerance.",
+      "Wrote 4 buttons in 78 of 78 bytes. The old packer needs 93 bytes for 4.",
+    ]
+
+    write_file("out", "earlier")
+    expect_refusal("in -o out -m 77", 1, "the file needs 78 bytes, and the memory has 77")
+  })
+}

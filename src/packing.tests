@@ -3,7 +3,9 @@ import random
 import ./codes { Mismatch }
 import ./legacy { Legacy }
 import ./pulses { Micros }
-import ./remotes { at_speed, captures_text, dish, nec, noisy, pioneer, press, share_a_length, sony }
+import ./remotes {
+  at_speed, captures_text, dish, nec, noisy, numbered, pioneer, press, share_a_length, sony,
+}
 
 fn held(text: Str, number: u8) -> List<i32> { Legacy.expand(pack(text, 20, 1024).file, number, 1) }
 
@@ -161,4 +163,33 @@ test "noisy presses of real remotes get no warning" (command: u8, seed: u64) {
   hold = each(nec(command, 3), sony(command, 3), dish(command, 3), pioneer(command, 3))
   presses = List.filled_by(each(1, 3), at => noisy(hold, seed ^ u64(at)))
   expect not pack(captures_text("a", presses), 20, 1024).buttons[0].shares_lengths
+}
+
+test "bands never get a file refused, and only as many are given up as it takes" (seed: u64) {
+  var rng = random.new(seed), text = "", shared_sizes = List<Int>()
+  for number in 0..6 {
+    presses = crowded_presses(edit rng)
+    button = learn(numbered(presses), 20) catch _ { continue }
+    text.add(captures_text("b{number}", presses))
+    shared_sizes.push(record_size(button.code))
+  }
+
+  if shared_sizes.is_empty() { return }
+  roomy = pack(text, 20, 1024)
+  var size = roomy.file.size, warned = roomy.buttons.map(named => named.shares_lengths)
+  for number, named in reverse roomy.buttons {
+    saved = record_size(named.button.code) - shared_sizes[number]
+    if saved <= 0 { continue }
+    warned[number] = true
+    for memory in [size - 1, size - saved] {
+      tight = pack(text, 20, memory)
+      expect tight.file.size == size - saved
+      expect tight.buttons.map(it => it.shares_lengths) == warned
+    }
+
+    size -= saved
+  }
+
+  expect size <= 1 + shared_sizes.sum()
+  expect pack(text, 20, size - 1) fails :no_room(:too_many_bytes(size))
 }
