@@ -300,3 +300,13 @@ test "a button does without its bands if they'd make its tap unlike its repeat" 
   expect learn(numbered([hold]), 10).code.shape == Shape { opening: 8, repeat: 6 }
   expect apart([hold], 10) is none
 }
+
+test "a cut-off capture changes nothing for holds that only agree with a longer opening" {
+  holds = [after_lead_in(flashes(1000, 1400, 3)), after_lead_in(flashes(900, 1300, 3))]
+  code = learn(numbered(holds), 20).code
+  expect code.shape == Shape { opening: 8, repeat: 6 }
+
+  button = learn(numbered(holds + [copy holds[each(0, 1)][..each(1, 3, 5)]]), 20)
+  expect button.code == code
+  expect button.strays.map(stray => (stray.capture.line, stray.mismatch)) == [(3, :too_short)]
+}
