@@ -62,8 +62,9 @@
   first round is added to the opening, unless the opening already ends with it, or it's only two
   flashes, like NEC's "still held".
 - That takes a majority of all the button's captures that agree and reach the end of the first round,
-  less its gap. It's then accepted, even if shorter captures would make another group larger, and the
-  shorter ones are strays that end too soon. With no such majority, they count as taps.
+  less its gap. It's then accepted, even if it needs another shape or shorter captures would make
+  another group larger, and the shorter ones are strays that end too soon. With no such majority,
+  they count as taps.
 - A capture of a repeating button may stop anywhere after one tap. Captures of a button that doesn't
   repeat have to have the same number of pulses.
 - Each stored pulse has the average of the accepted pulses that it replays. A button's averages are

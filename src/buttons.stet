@@ -186,12 +186,16 @@ fn with_whole_tap(take code: Code, captures: [Capture], tolerance: Tolerance) ->
   })
 
   // Those that stop sooner will be strays, so they get no say in the group or its lengths.
-  if stops_sooner and code_of_whole_captures(code.shape, captures, tolerance) is some(whole) {
-    return joined(whole)
+  if stops_sooner and code_of_whole_captures(code.shape, captures, tolerance) is some(regrouped) {
+    return joined(regrouped)
   }
 
-  if stops_sooner and not replays_whole_majority(code, captures, tolerance) { return code }
-  joined(code)
+  if not stops_sooner or replays_whole_majority(code, captures, tolerance) { return joined(code) }
+
+  // The whole ones may only agree in another shape. If they don't, the shorter ones are taps.
+  whole = captures.filter(capture => code.shape.is_heard_in(capture.pulses.size))
+  other = find_consensus(whole, tolerance, captures.size / 2 + 1) else return code
+  with_whole_tap(code_for(other), captures, tolerance)
 }
 
 // Returns none unless the captures that have all of the shape include a majority that agrees in it.
