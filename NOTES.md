@@ -1,22 +1,15 @@
 # Notes
 
 ## Open questions
-- **Is the tolerance a percentage or a time?** It's taken as a whole percentage of each captured
-  pulse, since long gaps wander more than short flashes do. So "beyond twice the tolerance" means
-  that two pulses differ by more than both of their allowances together, which is twice the
-  percentage of their average.
-- **Are two buttons different if one only sends its repeating part more times?** They aren't taken to
-  be, since that can't be told from a longer hold. They may get the same code, with a warning. A
-  different number of pulses does count as a difference if either button doesn't repeat.
-- **What are the real controller's format and memory?** The spec gives neither. The format is the one
-  in legacy/ircode.h, and the memory is 1,024 bytes unless `--memory` says otherwise.
-- **Should a quick tap send the repeating part a least number of times?** Some Sony devices want three
-  frames. The file has no such count, so that's left to how long the controller holds the button.
-- **Should the searches give up after a time?** They don't. README.md says which inputs are slow, and
-  all are far larger than a person would capture.
-- **If the largest group needs more than 16 lengths, should a smaller majority be tried?** It isn't.
-  A borderline capture narrows what each length may be, so at a tight tolerance a button can be
-  refused that would fit without it. The refusal says to raise the tolerance.
+- **May a button share lengths when room isn't the reason?** It does in two rare cases, with the usual
+  warning. One is that the tolerance leaves a band only a length that another has. The other is that
+  the bands would put the round in a tap more than twice the tolerance from the repeat, which mostly
+  takes noise that's wider than the tolerance.
+- **Should bands decide whether an opening already ends with a round?** They don't, and twice the
+  tolerance does. So if a first frame differs from the repeating one only as RC-MM's 444 and 611 us
+  do, a tap at 20% sends just the first.
+- **Should Dish Network's command 0 repeat?** It doesn't, since its 6,100 us gap isn't three times its
+  shortest off, of 2,800. Holds of different lengths are then refused.
 
 ## Rules that must always hold
 1. Every pulse that a button replays is within my tolerance of every capture that was accepted.
@@ -30,6 +23,11 @@
 9. Keeping them apart never gets a file refused.
 
 ## Other rules
+- The tolerance is a whole percentage. Two pulses differ "beyond twice the tolerance" if they differ
+  by more than twice that percentage of their average.
+- Buttons that differ only in how many times they repeat may get the same code, with a warning. A
+  different number of pulses does count as a difference if either button doesn't repeat.
+- The file has no least number of rounds for a tap. That's left to how long the controller holds it.
 - Buttons are numbered in the order that they're first named. If one is refused, nothing is written.
 - A line that begins with `#:`, after any spaces, is a capture, and is refused if it's malformed. Any
   other line that begins with `#` is a comment, so a button can't be called `#1`.
@@ -76,6 +74,8 @@
   all one band. It gets a warning, after the rejected lines and before the other warnings.
 - While the file won't fit, buttons share lengths too, with the same warning, one at a time and last
   first. One that this wouldn't shrink is skipped. A refusal gives the size after all of that.
+- If the largest group needs more than 16 lengths even when they're shared, the button is refused,
+  and no smaller majority is tried.
 - Buttons that can't be told apart at the tolerance get a warning, and are still written.
 - The format holds 255 buttons, each with 16 lengths and 65,535 stored pulses of up to 16,777,215 us.
 - The old packer takes one capture, so it's given the longest accepted one, with the same tolerance.

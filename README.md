@@ -26,18 +26,30 @@ The tolerance is a percentage of each captured pulse, and the memory is in bytes
 the defaults. `#` is the button's number in the file, `opening` and `repeat` count pulses, and an error
 is the furthest that any replayed pulse is from an accepted capture.
 
+Lengths that the remote keeps apart are stored apart. A button's average pulses fall into bands, with
+a new one at each step of more than 10%, and no two bands share a length. If a button would need more
+than 16 lengths for that, or the file wouldn't fit, it gets as few as the tolerance allows, and the
+report says `Warning: NAME shares lengths to save room.`
+
 The report goes to standard output, or to standard error if `--out` is standard output.
 
 It exits with 1 if the captures are malformed or can't be packed, 2 for a wrong option or a file that
 can't be read, and 3 if the button file or the report can't be written.
 
+The old packer and expander are in legacy/, and legacy/ircode.h describes the file. They run in a
+sandbox.
+
+## Limits
+- Lengths in one band can merge, with no warning, such as 1,000 and 1,100 us.
+- Cut-off captures count as taps where whole ones are no majority. If the opening is only a lead-in, a
+  tap then sends only that.
+- A double press on one line, among only taps, sets the repeat. So does one beside a hold that has its
+  own repeat only twice.
+
 The search for the largest group of captures is exact, and has no limit on its time. It's slowest when
 the noise is about as wide as the tolerance. In trials of that, 500 captures of one button took 0.2 s
 and 1,000 took 2 s, but 3,000 hadn't ended after 40 s. The search for a repeat is slow on a long run
 of equal pulses: a capture of 65,535 took 6 s, and one of 200,000 took 50 s.
-
-The old packer and expander are in legacy/, and legacy/ircode.h describes the file. They run in a
-sandbox.
 
 ## What's proved
 These are proved of the bytes that are saved to `--out`, against the text that was read from CAPTURES.
@@ -49,8 +61,8 @@ and the rules are in src/promises.stet and src/distinct.stet.
   the tolerance.
 - A replay begins with on, and on and off strictly alternate, however long the button is held.
 - A button's opening and repeating part are whole frames of an accepted capture, which has that part
-  twice. Each accepted capture follows it to its own end. A button that doesn't repeat has as many
-  pulses as each of its accepted captures.
+  twice, and the opening may have taken in up to two rounds. Each accepted capture follows the repeat
+  to its own end. A button that doesn't repeat has as many pulses as each of its accepted captures.
 - A tap ends with a round of the repeating part, to within twice the tolerance, unless that part is
   at most two flashes, or no more than half of the button's captures are accepted and reach the end
   of its first round.
@@ -61,7 +73,8 @@ and the rules are in src/promises.stet and src/distinct.stet.
 - The file is never larger than the memory.
 
 It's also proved that nothing is saved if the captures can't be read or packed, and that otherwise the
-run either saves the file or fails.
+run either saves the file or fails. And the step that fits the buttons into the memory only leaves
+them too large if sharing lengths would shrink none of them.
 
 The proofs stop there. They don't say that good captures are ever packed, that a repeat is found
 where there is one, or what the report prints. Buttons that differ only in how many times they repeat
@@ -80,7 +93,10 @@ can get the same code, and two that differ only in their repeating parts can hav
   least as long as they are.
 - That the smallest opening and repeat are found, which is compared with trying every split, and that
   one hold among taps sets the repeat.
-- That as few lengths as possible are used, which is compared with trying every set of small lengths.
+- That bands share no length unless there's a warning, and each has as few as it can. That's compared
+  with bands that are worked out from the accepted captures, and with every set of small lengths.
+- That buttons give up their bands last first, only until the file fits, and each with a warning.
+- That a majority of whole captures is found, and accepted, when others were cut off.
 - Which lines are refused as malformed, including joined lines and names that look the same, and the
   exit codes.
 - The report, including that it names every stray and why, warns of buttons that look alike, and
@@ -88,5 +104,5 @@ can get the same code, and two that differ only in their repeating parts can hav
 - The C code, and that it reads the file as src/controller.stet says.
 - That a failure or a power cut during the save leaves the old file or the new one.
 
-The tests' captures are made up, mostly from the NEC, Sony and JVC timings, and none came from a real
-receiver.
+The tests' captures are made up, mostly from the NEC, Sony, JVC and Dish Network timings, and none came
+from a real receiver.

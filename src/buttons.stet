@@ -84,8 +84,7 @@ pub fn Button.with_lengths_apart(self, captures: [Capture]) -> Button? {
 }
 
 // Accepts the captures that the code replays. One that agreed with an earlier code, but is too
-// short for this one, had no say in its lengths. It may miss one, but that isn't why it was left
-// out.
+// short for this one, is said to end too soon, even if it also misses one of the new lengths.
 fn judge(
   take code: Code,
   captures: [Capture],
