@@ -69,6 +69,10 @@ pub fn Button.with_lengths_apart(self, captures: [Capture]) -> Button? {
   shape = @code.shape
   var code = Code(shape, try group_by_band(windows_of(shape, @accepted, @tolerance)))
 
+  // The new lengths still replay every accepted capture, so the shape keeps its evidence.
+  prove every capture in @accepted { code.replays(capture, @tolerance) }
+  prove is_shaped_from(code, captures, @tolerance)
+
   // Shared lengths may have hidden that the opening doesn't end with a round.
   if code.may_hide_command(@tolerance) and replays_whole_majority(code, captures, @tolerance) {
     code = joined(try code_of_whole_captures(shape, captures, @tolerance)) catch _ { return none }

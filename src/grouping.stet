@@ -58,15 +58,7 @@ fn lengths_for_band(windows: [Window], taken: [Micros]) -> List<Micros>? {
 
   grouping = group(windows) catch _ { return none }
   var lengths = List<Micros>()
-  for done, length in grouping.lengths {
-    invariant lengths.size == done and every at in 0..done {
-      every window in windows {
-        if window.has(grouping.lengths[at]) { window.has(lengths[at]) }
-      }
-    }
-
-    lengths.push(try nearest_free(length, windows, taken))
-  }
+  for length in grouping.lengths { lengths.push(try nearest_free(length, windows, taken)) }
 
   lengths
 }
