@@ -1,26 +1,24 @@
 # Notes
 
 ## Open questions
-- **May a button share lengths when room isn't the reason?** It does in two rare cases, with the usual
-  warning. One is that the tolerance leaves a band only a length that another has. The other is that
-  the bands would put the round in a tap more than twice the tolerance from the repeat, which mostly
-  takes noise that's wider than the tolerance.
-- **Should bands decide whether an opening already ends with a round?** They don't, and twice the
-  tolerance does. So if a first frame differs from the repeating one only as RC-MM's 444 and 611 us
-  do, a tap at 20% sends just the first.
-- **Should Dish Network's command 0 repeat?** It doesn't, since its 6,100 us gap isn't three times its
-  shortest off, of 2,800. Holds of different lengths are then refused.
+- **Should a kept button's last off count when it's compared with captures?** It doesn't. The old
+  packer may have stored one in a button that doesn't repeat, and a capture's is always dropped. So
+  such a button still gets the warning that it's probably stored twice.
+- **Should a blank count as a kept button in that warning?** It doesn't, since it stands for no button.
+  Only a capture of a single 1 us flash could match it.
 
 ## Rules that must always hold
 1. Every pulse that a button replays is within my tolerance of every capture that was accepted.
-2. A replay begins with on, and on and off strictly alternate, however long I hold the button.
+2. A replay begins with on, and on and off strictly alternate, however long I hold the button,
+   and whatever bytes `--base` had.
 3. Two buttons whose pulses differ by more than twice my tolerance never get the same code.
-4. The button file is never larger than the controller's memory.
+4. The button file, with its kept buttons and blanks, is never larger than the controller's memory.
 5. More than half of my captures of a button agree with its code, and I'm told of each that doesn't.
-6. If the packing fails, the button file that I had is still there, whole.
+6. If the run is refused, or the save fails, `--base` and `--out` are as they were.
 7. If most of my captures show a button's command, a tap sends it.
 8. Lengths in different bands stay apart, unless I'm warned for that button.
 9. Keeping them apart never gets a file refused.
+10. Every button of `--base` that I didn't replace or clear keeps its number and its exact bytes.
 
 ## Other rules
 - The tolerance is a whole percentage. Two pulses differ "beyond twice the tolerance" if they differ
@@ -28,7 +26,17 @@
 - Buttons that differ only in how many times they repeat may get the same code, with a warning. A
   different number of pulses does count as a difference if either button doesn't repeat.
 - The file has no least number of rounds for a tap. That's left to how long the controller holds it.
-- Buttons are numbered in the order that they're first named. If one is refused, nothing is written.
+- A captured button takes the number that `--replace` gives it. The others follow the last button of
+  `--base`, or start at 0, in the order that they're first named. If one is refused, nothing is written.
+- The NAME of `--replace` has to match exactly, and isn't trimmed.
+- A kept button only has to be playable. It may have what this packer never writes, such as an odd
+  opening before a repeat, an unused length of 0, padding that isn't 0 or over 65,535 pulses in all.
+- A `--base` of the one byte 00 has no buttons, and isn't damaged. One that ends too soon or too late
+  is damaged, whatever is replaced or cleared.
+- A malformed line of captures is reported before a wrong N or NAME or a damaged `--base`, and those
+  before a button that can't be learned.
+- Rejected lines, each kind of warning and refused buttons are listed by their new numbers.
+- A kept button replays a capture if one press of it could give that capture, as for any other button.
 - A line that begins with `#:`, after any spaces, is a capture, and is refused if it's malformed. Any
   other line that begins with `#` is a comment, so a button can't be called `#1`.
 - A name ends at its line's last colon, so it may be `16:9`. If two numbers follow an earlier colon,
@@ -49,7 +57,8 @@
 - A single capture is accepted as it is. A tie is refused, so a remote that flips a bit at each press,
   as RC-5 does, needs an odd number of captures, and the commoner form is stored.
 - A capture's last pulse is dropped if it's off, since that's only the receiver's wait.
-- A gap is an off of at least 6 ms, and at least three times the capture's shortest off.
+- A gap is an off of at least 6 ms, and at least three times the capture's shortest off. So Dish
+  Network's command 0 doesn't repeat, and holds of it that differ in length are refused.
 - A part repeats if it's whole frames, is heard twice, and goes on to the capture's end. One held
   capture is enough to set it, if the others are taps that agree with its opening.
 - The gap that closes a repeating part is at least half as long as any off in the capture's last
@@ -59,9 +68,10 @@
 - A tap sends only the opening, which on some remotes is a lead-in that every button shares. So the
   first round is added to the opening, unless the opening already ends with it, or it's only two
   flashes, like NEC's "still held".
-- That takes a majority of all the button's captures that agree and reach the end of the first round,
-  less its gap. It's then accepted, even if it needs another shape or shorter captures would make
-  another group larger, and the shorter ones are strays that end too soon. With no such majority,
+- Twice the tolerance, and not the bands, decides whether an opening already ends with a round.
+- Adding it takes a majority of all the button's captures that agree and reach the end of the first
+  round, less its gap. It's then accepted, even if it needs another shape or shorter captures would
+  make another group larger, and the shorter ones are strays that end too soon. With no such majority,
   they count as taps.
 - A capture of a repeating button may stop anywhere after one tap. Captures of a button that doesn't
   repeat have to have the same number of pulses.
@@ -72,12 +82,15 @@
   can be. If a shorter band already has that length, it takes the nearest one that's free.
 - A button that would need more than 16 lengths that way shares lengths: it's grouped as if it were
   all one band. It gets a warning, after the rejected lines and before the other warnings.
-- While the file won't fit, buttons share lengths too, with the same warning, one at a time and last
-  first. One that this wouldn't shrink is skipped. A refusal gives the size after all of that.
+- A button also shares lengths, with that warning, if the tolerance leaves a band only a length that
+  another has, or if bands would put the round in a tap more than twice the tolerance from the repeat.
+- While the file won't fit, captured buttons share lengths too, with the same warning, one at a time
+  and highest number first. One that this wouldn't shrink is skipped. A refusal gives the size after
+  all of that.
 - If the largest group needs more than 16 lengths even when they're shared, the button is refused,
   and no smaller majority is tried.
 - Buttons that can't be told apart at the tolerance get a warning, and are still written.
 - The format holds 255 buttons, each with 16 lengths and 65,535 stored pulses of up to 16,777,215 us.
 - The old packer takes one capture, so it's given the longest accepted one, with the same tolerance.
   Its file is only measured, and never saved.
-- `--out` can't be the captures file, and a captures file with no captures is refused.
+- `--out` can't be the captures file. A captures file with no captures is refused without `--base`.

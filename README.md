@@ -45,6 +45,10 @@ sandbox.
   tap then sends only that.
 - A double press on one line, among only taps, sets the repeat. So does one beside a hold that has its
   own repeat only twice.
+- A first frame that's within twice the tolerance of the repeating one counts as a round of it. So if
+  they differ only as RC-MM's 444 and 611 us do, a tap at 20% sends just the first.
+- Dish Network's command 0 doesn't repeat, since its 6,100 us gap isn't three times its shortest off,
+  of 2,800. Holds of it that differ in length are refused.
 
 The search for the largest group of captures is exact, and has no limit on its time. It's slowest when
 the noise is about as wide as the tolerance. In trials of that, 500 captures of one button took 0.2 s
