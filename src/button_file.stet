@@ -8,49 +8,37 @@ pub type NoRoom = too_many_buttons(Int) | too_many_bytes(Int)
 
 pub fn record_size(code: Code) -> Int { 5 + 3 * code.lengths.size + (code.references.size + 1) / 2 }
 
-pub fn encode(codes: [Code], memory: Size) -> List<u8> {
+pub fn encode(records: [List<u8>], memory: Size) -> List<u8> {
+  proved require every bytes in records { controller.record_end(bytes, 0) == bytes.size }
   claim if succeeds {
-    result.size <= memory and result.size == 1 + size_of_records(codes)
+    result.size <= memory and result.size == 1 + size_of_records(records)
   }
 
-  claim fails == (codes.size > max_buttons or 1 + size_of_records(codes) > memory)
-  claim if succeeds {
-    controller.byte(result, 0) == codes.size and every number, code in codes {
-      holds(result, controller.record_start(result, number), code)
-    }
-  }
+  claim fails == (records.size > max_buttons or 1 + size_of_records(records) > memory)
+  claim if succeeds { is_made_of(result, records) }
 
-  if codes.size > max_buttons { fail NoRoom.too_many_buttons(codes.size) }
-  var file: List<u8> = [u8(codes.size)]
-  for done, code in codes {
-    invariant file.size == 1 + size_of_records(codes[..done]) and file[0] == codes.size
+  if records.size > max_buttons { fail NoRoom.too_many_buttons(records.size) }
+  var file: List<u8> = [u8(records.size)]
+  for done, bytes in records {
+    invariant file.size == 1 + size_of_records(records[..done]) and file[0] == records.size
     invariant every number in 0..done {
-      holds(file, 1 + size_of_records(codes[..number]), codes[number])
+      has_at(file, 1 + size_of_records(records[..number]), records[number])
     }
 
-    spec before = file
-    bytes = record(code)
     file.extend(bytes)
-
-    // Adding a record leaves the earlier ones as they were.
-    prove every number in 0..done {
-      holds(file, 1 + size_of_records(codes[..number]), codes[number])
-    } by {
-      still_holds(before, bytes, 1 + size_of_records(codes[..number]), codes[number])
-    }
   }
 
-  prove every number in 0..codes.size {
-    controller.record_start(file, number) == 1 + size_of_records(codes[..number])
+  prove every number in 0..=records.size {
+    controller.record_start(file, number) == 1 + size_of_records(records[..number])
   } by {
-    records_are_found(file, codes, number)
+    records_are_found(file, records, number)
   }
 
   if file.size > memory { fail NoRoom.too_many_bytes(file.size) }
   file
 }
 
-fn record(code: Code) -> List<u8> {
+pub fn record(code: Code) -> List<u8> {
   claim result.size == record_size(code) and holds(result, 0, code)
 
   var bytes: List<u8> = [u8(code.lengths.size)]
@@ -69,7 +57,20 @@ fn record(code: Code) -> List<u8> {
   bytes
 }
 
-spec fn size_of_records(codes: [Code]) -> Int { codes.sum(code => record_size(code)) }
+spec fn size_of_records(records: [List<u8>]) -> Int { records.sum(bytes => bytes.size) }
+
+pub spec fn has_at(file: [u8], start: Int, bytes: [u8]) -> Bool {
+  0 <= start and start + bytes.size <= file.size and file[start..start + bytes.size] == bytes
+}
+
+// The controller finds each of these records at its number, and the file has nothing else.
+pub spec fn is_made_of(file: [u8], records: [List<u8>]) -> Bool {
+  controller.byte(file, 0) == records.size
+    and controller.record_start(file, records.size) == file.size
+    and every number, bytes in records {
+      has_at(file, controller.record_start(file, number), bytes)
+    }
+}
 
 // Whether the controller reads exactly this code from the record that begins at `start`.
 pub spec fn holds(file: [u8], start: Int, code: Code) -> Bool {
@@ -84,15 +85,19 @@ pub spec fn holds(file: [u8], start: Int, code: Code) -> Bool {
     }
 }
 
-proof fn still_holds(file: [u8], later: [u8], start: Int, code: Code) {
-  require holds(file, start, code)
-  claim holds(file + later, start, code)
+pub proof fn holds_anywhere(file: [u8], start: Int, bytes: [u8], code: Code) {
+  require has_at(file, start, bytes), holds(bytes, 0, code)
+  claim holds(file, start, code)
 }
 
-proof fn records_are_found(file: [u8], codes: [Code], number: Int) {
-  require 0 <= number <= codes.size
-  require every at, code in codes { holds(file, 1 + size_of_records(codes[..at]), code) }
-  claim controller.record_start(file, number) == 1 + size_of_records(codes[..number])
+proof fn records_are_found(file: [u8], records: [List<u8>], number: Int) {
+  require 0 <= number <= records.size
+  require every at, bytes in records {
+    controller.record_end(bytes, 0) == bytes.size
+      and has_at(file, 1 + size_of_records(records[..at]), bytes)
+  }
 
-  if number > 0 { records_are_found(file, codes, number - 1) }
+  claim controller.record_start(file, number) == 1 + size_of_records(records[..number])
+
+  if number > 0 { records_are_found(file, records, number - 1) }
 }

@@ -15,7 +15,7 @@ const held = Code {
 }
 
 test "the file is in the documented format" {
-  expect encode([once, held], 1024) == concat([
+  expect encode([record(once), record(held)], 1024) == concat([
     [2],
     [2, 0, 3, 0, 0, 0, 2, 0x30, 0, 6, 0x9a, 0x01, 0x00],
     [3, 0, 2, 0, 2, 0, 2, 0x30, 0, 0x23, 0x28, 1, 0x77, 0, 0x12, 0x02],
@@ -23,13 +23,13 @@ test "the file is in the documented format" {
 }
 
 test "a file may fill the memory, but not exceed it" {
-  expect encode([once, held], 30).size == 30
-  expect encode([once, held], 29) fails :too_many_bytes(30)
+  expect encode([record(once), record(held)], 30).size == 30
+  expect encode([record(once), record(held)], 29) fails :too_many_bytes(30)
 }
 
 test "a file holds 255 buttons" {
-  expect encode(List.filled(255, once), 9999)[0] == 255
-  expect encode(List.filled(256, once), 9999) fails :too_many_buttons(256)
+  expect encode(List.filled(255, record(once)), 9999)[0] == 255
+  expect encode(List.filled(256, record(once)), 9999) fails :too_many_buttons(256)
 }
 
 type Pairs = Int where 0 <= it <= 200
@@ -44,7 +44,7 @@ fn Recipe.code(self) -> Code {
 
 test "the old expander replays each code, with on and off in turn" (recipes: List<Recipe>) {
   codes = recipes.first_items(max_buttons).map(recipe => recipe.code())
-  file = encode(codes, 1 << 20)
+  file = encode(codes.map(code => record(code)), 1 << 20)
   expect file.size == 1 + codes.sum(code => record_size(code))
 
   for number, code in codes {

@@ -1,5 +1,5 @@
 // Turns the captures file into the button file.
-import ./button_file { NoRoom, encode, record_size }
+import ./button_file { NoRoom, encode, holds_anywhere, record, record_size }
 import ./buttons { Button, Refusal, learn }
 import ./captures { BadLine, parse }
 import ./captures_file { button_names, presses_of }
@@ -57,8 +57,8 @@ pub fn pack(text: Str, tolerance: Tolerance, memory: Size) -> Packing {
   if not refused.is_empty() { fail Problem.refused(refused) }
 
   buttons = fit(learned, memory)
-  codes = buttons.map(named => named.button.code)
-  file = encode(codes, memory) catch e { fail Problem.no_room(e) }
+  records = buttons.map(named => record(named.button.code))
+  file = encode(records, memory) catch e { fail Problem.no_room(e) }
   prove every number, named in buttons {
     keeps_promises(
       file,
@@ -74,6 +74,7 @@ pub fn pack(text: Str, tolerance: Tolerance, memory: Size) -> Packing {
         tolerance,
       )
   } by {
+    holds_anywhere(file, record_start(file, number), records[number], named.button.code)
     stored_button_keeps_promises(
       file,
       record_start(file, number),
