@@ -1,4 +1,4 @@
-// Writes the controller's button file. legacy/ircode.h describes the format.
+// Reads and writes the controller's button file. legacy/ircode.h describes the format.
 import ./codes { Code }
 import ./controller
 
@@ -6,10 +6,46 @@ pub const max_buttons = 255  // The file counts them in one byte.
 
 pub type NoRoom = too_many_buttons(Int) | too_many_bytes(Int)
 
+pub table Damage | message: Str {
+  empty          | "it has no bytes"
+  ends_early     | "it ends before its last record does"
+  goes_on        | "it goes on after its last record"
+}
+
+pub data Header { length_count: u8, opening: u16, repeat: u16 }
+
+pub fn Header.pulse_count(self) -> Int { Int(@opening) + @repeat }
+
+// Reads the start of a record, or returns none if the bytes end first.
+pub fn read_header(bytes: [u8]) -> Header? {
+  Header { length_count: try bytes.first(), opening: try bytes.be16(1), repeat: try bytes.be16(3) }
+}
+
+// Cuts a file into its records, playable or not.
+pub fn decode(file: [u8]) -> List<List<u8>> {
+  claim succeeds == (controller.record_start(file, controller.byte(file, 0)) == file.size)
+  claim if succeeds {
+    is_made_of(file, result) and every bytes in result { controller.is_record(bytes) }
+  }
+
+  count = file.first() else fail Damage.empty
+  var records = List<List<u8>>(), start = 1
+  for _ in 0..Int(count) {
+    header = read_header(file[start..]) else fail Damage.ends_early
+    end = start + 5 + 3 * Int(header.length_count) + (header.pulse_count() + 1) / 2
+    if end > file.size { fail Damage.ends_early }
+    records.push(file[start..end])
+    start = end
+  }
+
+  if start < file.size { fail Damage.goes_on }
+  records
+}
+
 pub fn record_size(code: Code) -> Int { 5 + 3 * code.lengths.size + (code.references.size + 1) / 2 }
 
 pub fn encode(records: [List<u8>], memory: Size) -> List<u8> {
-  proved require every bytes in records { controller.record_end(bytes, 0) == bytes.size }
+  proved require every bytes in records { controller.is_record(bytes) }
   claim if succeeds {
     result.size <= memory and result.size == 1 + size_of_records(records)
   }
@@ -93,8 +129,7 @@ pub proof fn holds_anywhere(file: [u8], start: Int, bytes: [u8], code: Code) {
 proof fn records_are_found(file: [u8], records: [List<u8>], number: Int) {
   require 0 <= number <= records.size
   require every at, bytes in records {
-    controller.record_end(bytes, 0) == bytes.size
-      and has_at(file, 1 + size_of_records(records[..at]), bytes)
+    controller.is_record(bytes) and has_at(file, 1 + size_of_records(records[..at]), bytes)
   }
 
   claim controller.record_start(file, number) == 1 + size_of_records(records[..number])

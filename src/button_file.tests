@@ -1,5 +1,7 @@
+import random
 import ./legacy { Legacy }
 import ./pulses { Micros }
+import ./records { any_record, file_of }
 import ./shapes { Shape }
 
 const once = Code {
@@ -55,4 +57,14 @@ test "the old expander replays each code, with on and off in turn" (recipes: Lis
       expect code.pulse(at) == if at % 2 == 0 { Int(pulse) } else { -Int(pulse) }
     }
   }
+}
+
+test "a file is cut into its records, unless it's any shorter or longer" (seed: u64) {
+  var rng = random.new(seed)
+  records = List.filled_by(rng.below(4), _ => any_record(edit rng))
+  file = file_of(records)
+  expect decode(file) == records
+  expect decode([]) fails :empty
+  for size in 1..file.size { expect decode(file[..size]) fails :ends_early }
+  expect decode(file + [0]) fails :goes_on
 }

@@ -24,6 +24,20 @@ pub spec fn record_end(file: [u8], start: Int) -> Int {
   start + 5 + 3 * byte(file, start) + (opening(file, start) + repeat(file, start) + 1) / 2
 }
 
+pub spec fn is_record(bytes: [u8]) -> Bool { record_end(bytes, 0) == bytes.size }
+
+// The expander accepts the record, no pulse is 0 us, and a round is whole pairs of on and off.
+pub spec fn is_playable(file: [u8], start: Int) -> Bool {
+  count = opening(file, start) + repeat(file, start)
+  count > 0
+    and byte(file, start) <= 16
+    and repeat(file, start) % 2 == 0
+    and every place in 0..count {
+      index = reference(file, start, place)
+      index < byte(file, start) and length(file, start, index) > 0
+    }
+}
+
 // The stored place that a held button sends as pulse `at`.
 pub spec fn place_sent(file: [u8], start: Int, at: Int) -> Int {
   once = opening(file, start)

@@ -1,0 +1,53 @@
+// A button that wasn't captured, of which there's only its record. That may be one that no Code
+// would be written as, so it stays as bytes.
+import ./button_file { Header, read_header }
+import ./controller
+import ./grouping { max_lengths }
+
+const blank_bytes: List<u8> = [1, 0, 1, 0, 0, 0, 0, 1, 0]
+
+pub type Kept { pub readonly bytes: List<u8> }
+  claim controller.is_record(@bytes) and controller.is_playable(@bytes, 0)
+
+pub table Flaw    | message: Str {
+  refused         | "the old expander refuses it"
+  empty_pulse     | "it sends a pulse of 0 us"
+  not_alternating | "on and off don't alternate while it's held"
+}
+
+pub fn Kept.new(bytes: [u8]) -> Kept {
+  proved require controller.is_record(bytes)
+  claim succeeds == controller.is_playable(bytes, 0)
+  claim if succeeds { result.bytes == bytes }
+
+  header = header_of(bytes)
+  if header.pulse_count() == 0 or header.length_count > max_lengths { fail Flaw.refused }
+  for place in 0..header.pulse_count() {
+    index = reference_at(bytes, place)
+    if index >= header.length_count { fail Flaw.refused }
+    if length_at(bytes, index) == 0 { fail Flaw.empty_pulse }
+  }
+
+  // An odd round would end as the next one begins. An odd opening only makes each begin with off.
+  if header.repeat % 2 == 1 { fail Flaw.not_alternating }
+  Kept { bytes }
+}
+
+// One flash of 1 us, which holds a number in the fewest bytes that a button can have.
+pub fn Kept.blank() -> Kept { Kept { bytes: blank_bytes } }
+
+pub fn Kept.is_blank(self) -> Bool { @bytes == blank_bytes }
+
+pub fn Kept.header(self) -> Header { header_of(@bytes) }
+
+fn header_of(record: [u8]) -> Header { read_header(record) else panic("a record has a header") }
+
+fn reference_at(record: [u8], place: Int) -> Int {
+  pair = record[5 + 3 * Int(record[0]) + place / 2]
+  if place % 2 == 0 { pair / 16 } else { pair % 16 }
+}
+
+fn length_at(record: [u8], index: Int) -> Int {
+  at = 5 + 3 * index
+  65_536 * Int(record[at]) + 256 * Int(record[at + 1]) + record[at + 2]
+}
