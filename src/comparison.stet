@@ -15,12 +15,20 @@ pub fn Replay.is_faithful(self, tolerance: Tolerance) -> Bool {
 pub type OldResult = packed(bytes: Int, replay: Replay) | refused(PackError)
 pub data Row { new: Replay, old_result: OldResult }
 
-// There's a row for each button. The old file has only the buttons that the old packer could pack.
+// There's a row for each captured button. The old file has those that the old packer could pack.
 pub data Comparison { rows: List<Row>, old_file_size: Size }
 
 pub fn compare(packing: Packing) -> Comparison {
   var rows = List<Row>(), old_file: List<u8> = [0]
-  for number, named in packing.buttons {
+  for number, slot in packing.slots {
+    :captured(named) = slot else {
+      if not is_alternating(expand(packing.file, u8(number), 2)) {
+        panic("the old expander replays a kept button with on and off in turn")
+      }
+
+      continue
+    }
+
     new = replay(packing.file, u8(number), named.button.accepted)
     if not new.is_faithful(named.button.tolerance) {
       panic("the old expander replays the new file within the tolerance")
@@ -56,9 +64,7 @@ fn replay(file: [u8], number: u8, captures: [Capture]) -> Replay {
   }
 
   held = expand(file, number, u32(rounds))
-  for at, pulse in held {
-    if (pulse > 0) != (at % 2 == 0) { return :not_alternating }
-  }
+  if not is_alternating(held) { return :not_alternating }
 
   var worst = 0
   for capture in captures {
@@ -69,6 +75,10 @@ fn replay(file: [u8], number: u8, captures: [Capture]) -> Replay {
   }
 
   :worst_error(worst)
+}
+
+fn is_alternating(pulses: [i32]) -> Bool {
+  every at, pulse in pulses { (pulse > 0) == (at % 2 == 0) }
 }
 
 fn expand(file: [u8], number: u8, rounds: u32) -> List<i32> {

@@ -1,7 +1,9 @@
 import sim
 import tasks
+import ./numbering { Update }
 import ./packing { pack }
 import ./pulses { Micros }
+import ./records { file_of, raw_record }
 import ./remotes { captures_text, nec, noisy, numbered, sony }
 
 fn compare_text(text: Str, tolerance: Tolerance) -> Comparison {
@@ -42,6 +44,13 @@ test "a repeating part with an odd number of pulses is caught" {
 test "a new file that replays wrongly stops the run" {
   sim.allow_panics(1)
   wrong = Packing { ..pack("a: 500", 20, 1024), file: pack("a: 601", 20, 1024).file }
+  expect tasks.isolated(() => compare(wrong)) fails tasks.StopReport { .. }
+}
+
+test "so does a kept button that doesn't alternate in the new file" {
+  sim.allow_panics(1)
+  good = pack("", 20, 1024, Update { base: file_of([raw_record(0, 2, [5], [0, 0])]) })
+  wrong = Packing { ..good, file: file_of([raw_record(0, 1, [5], [0])]) }
   expect tasks.isolated(() => compare(wrong)) fails tasks.StopReport { .. }
 }
 

@@ -1,6 +1,6 @@
 // The spec's rule that two different buttons never get the same code, stated on the captures file
 // and the bytes of the button file.
-import ./captures_file { button_names, presses_of }
+import ./captures_file { presses_of }
 import ./controller { place_sent, record_start, repeat, sends }
 import ./promises { accepted, are_far_apart, goes_on_if_it_repeats, is_packed_from, replays }
 
@@ -43,23 +43,35 @@ spec fn are_kept_apart(
 }
 
 // If any accepted presses of two buttons differ, the controller sends those buttons differently.
-pub spec fn keeps_buttons_apart(file: [u8], lines: [Str], tolerance: Int) -> Bool {
-  every number, name in button_names(lines) {
-    every other_number, other_name in button_names(lines) {
-      start = record_start(file, number)
-      other_start = record_start(file, other_number)
-      every own in accepted(file, start, presses_of(lines, name), tolerance) {
-        every other in accepted(file, other_start, presses_of(lines, other_name), tolerance) {
-          are_kept_apart(file, start, other_start, own.pulses, other.pulses, tolerance)
+pub spec fn keeps_buttons_apart(
+  file: [u8],
+  names: [List<u8>?],
+  lines: [Str],
+  tolerance: Int,
+) -> Bool {
+  every number, entry in names {
+    every other_number, other_entry in names {
+      if entry is some(name) and other_entry is some(other_name) {
+        start = record_start(file, number)
+        other_start = record_start(file, other_number)
+        every own in accepted(file, start, presses_of(lines, name), tolerance) {
+          every other in accepted(file, other_start, presses_of(lines, other_name), tolerance) {
+            are_kept_apart(file, start, other_start, own.pulses, other.pulses, tolerance)
+          }
         }
       }
     }
   }
 }
 
-pub proof fn different_buttons_get_different_codes(file: [u8], lines: [Str], tolerance: Int) {
-  require is_packed_from(file, lines, tolerance)
-  claim keeps_buttons_apart(file, lines, tolerance)
+pub proof fn different_buttons_get_different_codes(
+  file: [u8],
+  names: [List<u8>?],
+  lines: [Str],
+  tolerance: Int,
+) {
+  require is_packed_from(file, names, lines, tolerance)
+  claim keeps_buttons_apart(file, names, lines, tolerance)
 }
 
 proof fn replayed_presses_are_kept_apart(

@@ -1,11 +1,13 @@
 // irpack CAPTURES --out FILE [--tolerance PERCENT] [--memory BYTES]
+//   [--base OLD]
 import cli
 import io
 import system
 import ./comparison { compare }
 import ./distinct { keeps_buttons_apart }
+import ./numbering { Update }
 import ./packing { Problem, pack }
-import ./promises { is_packed_from }
+import ./promises { is_packed_from, names_by_number }
 import ./pulses { Tolerance }
 import ./report
 
@@ -17,7 +19,7 @@ claim before io.save(_, bytes, _) {
 // It's the one that was packed for the tolerance and the memory on the command line, and it fits.
 claim before io.save(_, bytes, _) {
   any cli.read<Options>(_, _, _, _, _) returned options {
-    bytes.size <= options.memory and any pack(_, tolerance, _) returned packing {
+    bytes.size <= options.memory and any pack(_, tolerance, _, _) returned packing {
       packing.file == bytes and tolerance == options.tolerance
     }
   }
@@ -27,14 +29,27 @@ claim before io.save(_, bytes, _) {
 claim before io.save(to, bytes, _) {
   any cli.read<Options>(_, _, _, _, _) returned options {
     to == options.out.path() and any io.read_text(from, _) returned text {
-      from == options.captures.path()
-        and is_packed_from(bytes, text.lines(), options.tolerance)
-        and keeps_buttons_apart(bytes, text.lines(), options.tolerance)
+      from == options.captures.path() and any pack(_, _, _, update) returned _ {
+        names = names_by_number(text.lines(), update)
+        is_packed_from(bytes, names, text.lines(), options.tolerance)
+          and keeps_buttons_apart(bytes, names, text.lines(), options.tolerance)
+      }
     }
   }
 }
 
-claim never uses files except [io.is_same_file, io.read_text, io.save]
+// The update in that rule is the one on the command line, with the bytes that were read from OLD.
+claim before pack(_, _, _, update) {
+  any cli.read<Options>(_, _, _, _, _) returned options {
+    if options.base is some(base) {
+      any io.read(from, _) returned bytes { from == base.path() and update.base == bytes }
+    } else {
+      update.base is none
+    }
+  }
+}
+
+claim never uses files except [io.is_same_file, io.read, io.read_text, io.save]
 
 // Packs captures of infrared remote buttons into the controller's button file.
 data Options {
@@ -42,33 +57,45 @@ data Options {
   out: cli.File,              // the button file to write
   tolerance: Tolerance = 20,  // how far a replayed pulse may be from a captured one
   memory: Size = 1024,        // the size of the controller's memory
+  base: cli.File?,            // a button file to start from, whose buttons keep their numbers
 }
 
 Options is cli.Cli {
   captures as "CAPTURES",
   out as "-o --out FILE",
   tolerance as "-t --tolerance PERCENT",
-  memory as "-m --memory BYTES"
+  memory as "-m --memory BYTES",
+  base as "--base OLD"
 }
 
-type Failure = not_packed(List<Text>) | not_read(Text) | not_written(Text)
+type Failure = not_packed(List<Text>) | bad_input(List<Text>) | not_written(Text)
 
 fn read_captures(options: Options) -> Text {
   would_overwrite = io.is_same_file(options.captures.path(), options.out.path()) catch e {
-    fail Failure.not_read("{e}")
+    fail Failure.bad_input(["{e}"])
   }
 
-  if would_overwrite { fail Failure.not_read("--out is the captures file") }
-  io.read_text(options.captures.path()) catch e { fail Failure.not_read("{e}") }
+  if would_overwrite { fail Failure.bad_input(["--out is the captures file"]) }
+  io.read_text(options.captures.path()) catch e { fail Failure.bad_input(["{e}"]) }
+}
+
+fn read_update(options: Options) -> Update {
+  file = options.base else return Update {}
+  base = io.read(file.path()) catch e { fail Failure.bad_input(["--base can't be read: {e}"]) }
+  Update { base }
 }
 
 fn run(options: Options) {
   // Success means that the file was saved, and a refusal that it wasn't touched.
   claim if succeeds { io.save returned _ }
-  claim if fails :not_packed(_) or fails :not_read(_) { io.save never called }
+  claim if fails :not_packed(_) or fails :bad_input(_) { io.save never called }
 
-  packing = pack(read_captures(options), options.tolerance, options.memory) catch Problem(problem) {
-    fail Failure.not_packed(report.explain(problem, options.memory))
+  text = read_captures(options)
+  update = read_update(options)
+  packing = pack(text, options.tolerance, options.memory, update) catch problem {
+    messages = report.explain(problem, options.memory)
+    if problem is :bad_update(_) { fail Failure.bad_input(messages) }
+    fail Failure.not_packed(messages)
   }
 
   summary = report.summary(packing, compare(packing), options.memory)
@@ -98,7 +125,7 @@ fn main() -> u8 {
   run(options) catch failure {
     return match failure {
       :not_packed(messages) => complain(1, messages)
-      :not_read(message) => complain(2, [message])
+      :bad_input(messages) => complain(2, messages)
       :not_written(message) => complain(3, [message])
     }
   }

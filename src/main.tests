@@ -4,6 +4,7 @@ import server/scenarios {
   write_file,
 }
 import ./pulses { Micros }
+import ./records { file_of, raw_record }
 import ./remotes { at_speed, captures_text, nec_frame, press }
 
 const two_buttons = """
@@ -272,5 +273,93 @@ test "warnings of shared lengths come in order, between the strays and the rest"
 
     write_file("out", "earlier")
     expect_refusal("in -o out -m 77", 1, "the file needs 78 bytes, and the memory has 77")
+  })
+}
+
+const old_records: List<List<u8>> = [
+  raw_record(3, 0, [600, 300], [0, 1, 0]),
+  raw_record(0, 8, [2400, 600, 1100, 24_900], [0, 1, 1, 1, 2, 1, 1, 3]),
+  raw_record(5, 0, [300, 1100, 1300, 600], [0, 1, 0, 2, 3]),
+]
+
+const odd_round = raw_record(0, 3, [600, 300], [0, 1, 0])
+const lamp_record = raw_record(3, 0, [300, 900], [1, 0, 1])
+
+// The machine also has those three buttons in `old`.
+fn with_base(captures: Str, scene: fn()) {
+  with_tool(() => {
+    write_file("in", captures)
+    write_file("old", file_of(old_records))
+    scene()
+  })
+}
+
+fn expect_output(arguments: Str, report: Str) {
+  expect run_command(arguments) == CommandResult { stdout: "{report}\n" }
+}
+
+test "captured buttons follow those of the base, which are kept" with scenarios {
+  with_base("lamp: 900 300 900\n", () => {
+    expect_output(
+      "in --base old --out old",
+      """
+        #  button  accepted  opening  repeat  lengths  new bytes  new error  old bytes  old error
+        0  (kept)         -        3       0        2         13          -          -          -
+        1  (kept)         -        0       8        4         21          -          -          -
+        2  (kept)         -        5       0        4         20          -          -          -
+        3  lamp      1 of 1        3       0        2         13       0.0%         13       0.0%
+
+        Wrote 4 buttons in 68 of 1024 bytes. The old packer needs 14 bytes for 1.
+        """,
+    )
+
+    expect read_file_bytes("old") == file_of(old_records + [lamp_record])
+  })
+}
+
+test "with no captures, the base is listed and copied" with scenarios {
+  with_base("# nothing new\n", () => {
+    expect run_command("in --base old -o out").stdout.lines()[4..]
+      == ["", "Wrote 3 buttons in 55 of 1024 bytes."]
+    expect read_file_bytes("out") == file_of(old_records)
+
+    write_file("old", file_of([]))
+    expect run_command("in --base old -o out").stdout.lines()[1..]
+      == ["", "Wrote 0 buttons in 1 of 1024 bytes."]
+  })
+}
+
+test "a base that's missing or damaged is refused" with scenarios {
+  with_tool(() => {
+    command = "in --base old -o out"
+    expect_refusal(command, 2, "--base can't be read: \"old\": no such file or folder")
+    write_file("old", "")
+    expect_refusal(command, 2, "--base is damaged: it has no bytes")
+    write_file("old", file_of(old_records)[..54])
+    expect_refusal(command, 2, "--base is damaged: it ends before its last record does")
+    write_file("old", file_of(old_records) + [0])
+    expect_refusal(command, 2, "--base is damaged: it goes on after its last record")
+    write_file("old", file_of([lamp_record, odd_round, odd_round]))
+    expect_refusal(
+      command,
+      2,
+      "--base is damaged at button 1: "
+        + "on and off don't alternate while it's held; replace or clear it",
+    )
+  })
+}
+
+test "kept buttons count toward the memory and the 255 buttons" with scenarios {
+  with_base("lamp: 900 300 900\n", () => {
+    expect_refusal(
+      "in --base old -o out -m 67",
+      1,
+      "the file needs 68 bytes, and the memory has 67",
+    )
+    write_file("old", file_of(List.filled(254, old_records[0])))
+    expect run_command("in --base old -o old -m 9999").exit_code == 0
+    full = read_file_bytes("old")
+    expect_refusal("in --base old -o old -m 9999", 1, "there are 256 buttons, and a file holds 255")
+    expect read_file_bytes("old") == full
   })
 }

@@ -1,146 +1,205 @@
 // Turns the captures file into the button file.
 import ./button_file { NoRoom, encode, holds_anywhere, record, record_size }
 import ./buttons { Button, Refusal, learn }
-import ./captures { BadLine, parse }
-import ./captures_file { button_names, presses_of }
+import ./captures { BadLine, ButtonCaptures, parse }
+import ./captures_file { presses_of }
 import ./controller { record_start }
 import ./distinct { different_buttons_get_different_codes, keeps_buttons_apart }
-import ./promises { is_packed_from, is_true_account, keeps_promises, stored_button_keeps_promises }
+import ./numbering { BadUpdate, Slot, Update, arrange }
+import ./promises {
+  is_packed_from, is_true_account, keeps_promises, names_by_number, stored_button_keeps_promises,
+}
 import ./pulses { Tolerance }
 
 // A button shares lengths if it had to do without its bands.
 pub data NamedButton { name: Text, button: Button, shares_lengths: Bool }
 
-// A button's place in the list is its number in the file.
-pub data Packing { buttons: List<NamedButton>, file: List<u8> }
+// A slot's place in the list is its number in the file.
+pub data Packing { slots: List<Slot<NamedButton>>, file: List<u8> }
+
+// In the order of their numbers.
+pub fn Packing.captured(self) -> List<NamedButton> {
+  @slots.filter_map(slot => if slot is :captured(named) { some(named) } else { none })
+}
 
 pub data Refused { name: Text, capture_count: Size, refusal: Refusal }
 
-pub type Problem = bad_line(BadLine) | no_captures | refused(List<Refused>) | no_room(NoRoom)
+pub type Problem =
+  | bad_line(BadLine)
+  | no_captures
+  | bad_update(BadUpdate)
+  | refused(List<Refused>)
+  | no_room(NoRoom)
 
 // A button with as few lengths as possible, and with its bands apart if it can have that.
 data Learned { name: Text, shared: Button, apart: Button? }
 
-pub fn pack(text: Str, tolerance: Tolerance, memory: Size) -> Packing {
+pub fn pack(text: Str, tolerance: Tolerance, memory: Size, update: Update = Update {}) -> Packing {
+  spec names = names_by_number(text.lines(), update)
   claim if succeeds { result.file.size <= memory }
-  claim if succeeds { is_packed_from(result.file, text.lines(), tolerance) }
-  claim if succeeds { keeps_buttons_apart(result.file, text.lines(), tolerance) }
-  claim if succeeds { result.accounts_for(text.lines(), tolerance) }
-
-  heard = parse(text) catch e { fail Problem.bad_line(e) }
-  if heard.is_empty() { fail Problem.no_captures }
-
-  // Leaving a button out would renumber the later ones, so one refusal stops the whole file.
-  var learned = List<Learned>(), refused = List<Refused>()
-  for done, presses in heard {
-    invariant learned.size + refused.size == done
-    invariant if refused.is_empty() {
-      every number, it in learned {
-        it.name == heard[number].name
-          and it.shared.tolerance == tolerance
-          and it.shared.divides(heard[number].captures)
-          and if it.apart is some(button) {
-            button.tolerance == tolerance and button.divides(heard[number].captures)
-          }
-      }
-    }
-
-    shared = learn(presses.captures, tolerance) catch refusal {
-      refused.push(Refused { name: presses.name, capture_count: presses.captures.size, refusal })
-      continue
-    }
-
-    apart = shared.with_lengths_apart(presses.captures)
-    learned.push(Learned { name: presses.name, shared, apart })
+  claim if succeeds { is_packed_from(result.file, names, text.lines(), tolerance) }
+  claim if succeeds {
+    keeps_buttons_apart(result.file, names, text.lines(), tolerance)
   }
 
-  if not refused.is_empty() { fail Problem.refused(refused) }
+  claim if succeeds { result.accounts_for(names, text.lines(), tolerance) }
 
-  buttons = fit(learned, memory)
-  records = buttons.map(named => record(named.button.code))
+  heard = parse(text) catch e { fail Problem.bad_line(e) }
+  if heard.is_empty() and update.base is none { fail Problem.no_captures }
+
+  arranged = arrange(heard, update) catch e { fail Problem.bad_update(e) }
+  slots = fit(learn_all(arranged, tolerance), memory)
+  records = slots.map(slot => record_in(slot))
   file = encode(records, memory) catch e { fail Problem.no_room(e) }
-  prove every number, named in buttons {
-    keeps_promises(
-      file,
-      record_start(file, number),
-      presses_of(text.lines(), named.name),
-      tolerance,
-    )
-      and is_true_account(
-        named.button,
-        file,
-        record_start(file, number),
-        presses_of(text.lines(), named.name),
-        tolerance,
-      )
+  prove every number, slot in slots {
+    if slot is :captured(named) {
+      start = record_start(file, number)
+      presses = presses_of(text.lines(), named.name)
+      keeps_promises(file, start, presses, tolerance)
+        and is_true_account(named.button, file, start, presses, tolerance)
+    }
   } by {
-    holds_anywhere(file, record_start(file, number), records[number], named.button.code)
-    stored_button_keeps_promises(
-      file,
-      record_start(file, number),
-      named.button,
-      heard[number].captures,
-    )
+    if slot is :captured(named) and arranged[number] is :captured(presses) {
+      start = record_start(file, number)
+      holds_anywhere(file, start, records[number], named.button.code)
+      stored_button_keeps_promises(file, start, named.button, presses.captures)
+    }
   }
 
   // One signal can't be within the tolerance of two presses that differ by twice as much.
-  proof different_buttons_get_different_codes(file, text.lines(), tolerance)
-  Packing { buttons, file }
+  proof different_buttons_get_different_codes(file, names, text.lines(), tolerance)
+  Packing { slots, file }
 }
 
-// Keeps each button's bands apart, but gives that up, last button first, while the file won't fit.
-fn fit(learned: [Learned], memory: Size) -> List<NamedButton> {
-  // A button only does without its bands if it's marked for a warning.
-  claim result.size == learned.size and every number, named in result {
-    named.name == learned[number].name
-      and if named.shares_lengths {
-        named.button == learned[number].shared
-      } else {
-        learned[number].apart == named.button
-      }
+// Leaving a button out would renumber the later ones, so one refusal stops the whole file.
+fn learn_all(heard: [Slot<ButtonCaptures>], tolerance: Tolerance) -> List<Slot<Learned>> {
+  claim if succeeds {
+    result.size == heard.size
+      and every number, slot in result { is_learned_from(slot, heard[number], tolerance) }
   }
 
-  // Keeping them apart is never why the file is too large.
-  claim file_size(result) <= memory or every number, named in result {
-    record_size(named.button.code) <= record_size(learned[number].shared.code)
-  }
-
-  var buttons = learned.map(it => {
-    NamedButton { name: it.name, button: it.apart else it.shared, shares_lengths: it.apart is none }
-  })
-
-  var size = 1 + buttons.sum(named => record_size(named.button.code))
-  for number, it in reverse learned {
-    invariant buttons.size == learned.size and size == file_size(buttons)
-    invariant every done in number..learned.size {
-      record_size(buttons[done].button.code) <= record_size(learned[done].shared.code)
+  var learned = List<Slot<Learned>>(), refused = List<Refused>()
+  for done, slot in heard {
+    invariant learned.size + refused.size == done
+    invariant if refused.is_empty() {
+      every number, it in learned { is_learned_from(it, heard[number], tolerance) }
     }
 
+    match slot {
+      :kept(kept) => learned.push(:kept(kept))
+      :captured(ButtonCaptures { name, captures }) => {
+        shared = learn(captures, tolerance) catch refusal {
+          refused.push(Refused { name, capture_count: captures.size, refusal })
+          continue
+        }
+
+        learned.push(:captured(Learned {
+          name,
+          shared,
+          apart: shared.with_lengths_apart(captures),
+        }))
+      }
+    }
+  }
+
+  if not refused.is_empty() { fail Problem.refused(refused) }
+  learned
+}
+
+spec fn is_learned_from(slot: Slot<Learned>, heard: Slot<ButtonCaptures>, tolerance: Int) -> Bool {
+  match heard {
+    :kept(kept) => slot is :kept(same) and same == kept
+    :captured(presses) => slot is :captured(it)
+      and it.name == presses.name
+      and it.shared.tolerance == tolerance
+      and it.shared.divides(presses.captures)
+      and if it.apart is some(button) {
+        button.tolerance == tolerance and button.divides(presses.captures)
+      }
+  }
+}
+
+// Keeps each captured button's bands apart, but gives that up, highest number first, while the file
+// won't fit.
+fn fit(learned: [Slot<Learned>], memory: Size) -> List<Slot<NamedButton>> {
+  claim result.size == learned.size
+    and every number, slot in result { is_chosen_from(slot, learned[number]) }
+
+  // Keeping them apart is never why the file is too large.
+  claim file_size(result) <= memory
+    or every number, slot in result { is_smallest(slot, learned[number]) }
+
+  var slots = learned.map(slot => first_choice(slot))
+  var size = 1 + slots.sum(slot => size_of(slot))
+  for number, slot in reverse learned {
+    invariant slots.size == learned.size and size == file_size(slots)
+    invariant every done in number..learned.size { is_smallest(slots[done], learned[done]) }
+
     if size <= memory { break }
-    saved = record_size(buttons[number].button.code) - record_size(it.shared.code)
+    :captured(it) = slot else continue
+    saved = size_of(slots[number]) - record_size(it.shared.code)
     if saved <= 0 { continue }
-    buttons[number] = NamedButton { name: it.name, button: it.shared, shares_lengths: true }
+    slots[number] =
+      :captured(NamedButton { name: it.name, button: it.shared, shares_lengths: true })
     size -= saved
   }
 
-  buttons
+  slots
 }
 
-spec fn file_size(buttons: [NamedButton]) -> Int {
-  1 + buttons.sum(named => record_size(named.button.code))
+fn first_choice(slot: Slot<Learned>) -> Slot<NamedButton> {
+  match slot {
+    :kept(kept) => :kept(kept)
+    :captured(Learned { name, shared, apart }) =>
+      :captured(NamedButton { name, button: apart else shared, shares_lengths: apart is none })
+  }
 }
 
-// Each button is listed under its own name and number, with the lines that its record accepts and
-// rejects.
-spec fn Packing.accounts_for(self, lines: [Str], tolerance: Int) -> Bool {
-  @buttons.size == button_names(lines).size and every number, named in @buttons {
-    named.name.bytes == button_names(lines)[number]
-      and is_true_account(
-        named.button,
-        @file,
-        record_start(@file, number),
-        presses_of(lines, named.name),
-        tolerance,
-      )
+fn size_of(slot: Slot<NamedButton>) -> Int {
+  match slot {
+    :kept(kept) => kept.bytes.size
+    :captured(named) => record_size(named.button.code)
+  }
+}
+
+fn record_in(slot: Slot<NamedButton>) -> List<u8> {
+  match slot {
+    :kept(kept) => kept.bytes
+    :captured(named) => record(named.button.code)
+  }
+}
+
+spec fn file_size(slots: [Slot<NamedButton>]) -> Int { 1 + slots.sum(slot => size_of(slot)) }
+
+// A button only does without its bands if it's marked for a warning.
+spec fn is_chosen_from(slot: Slot<NamedButton>, learned: Slot<Learned>) -> Bool {
+  match learned {
+    :kept(kept) => slot is :kept(same) and same == kept
+    :captured(it) => slot is :captured(named)
+      and named.name == it.name
+      and if named.shares_lengths { named.button == it.shared } else { it.apart == named.button }
+  }
+}
+
+spec fn is_smallest(slot: Slot<NamedButton>, learned: Slot<Learned>) -> Bool {
+  if learned is :captured(it) { size_of(slot) <= record_size(it.shared.code) }
+}
+
+// Each captured button is listed under its own name and number, with the lines that its record
+// accepts and rejects.
+spec fn Packing.accounts_for(self, names: [List<u8>?], lines: [Str], tolerance: Int) -> Bool {
+  @slots.size == names.size and every number, slot in @slots {
+    match slot {
+      :kept(_) => names[number] is none
+      :captured(named) => names[number] is some(name)
+        and named.name.bytes == name
+        and is_true_account(
+          named.button,
+          @file,
+          record_start(@file, number),
+          presses_of(lines, named.name),
+          tolerance,
+        )
+    }
   }
 }

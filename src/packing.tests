@@ -70,7 +70,7 @@ test "a tap sends the command if most captures have it, wherever the rest were c
   presses.extend(cut_off)
   rng.shuffle(edit presses)
   expect tapped(presses) == tap
-  strays = pack(captures_text("a", presses), 10, 1024).buttons[0].button.strays
+  strays = pack(captures_text("a", presses), 10, 1024).captured()[0].button.strays
   expect strays.map(stray => stray.mismatch) == cut_off.map(_ => Mismatch.too_short)
 }
 
@@ -89,7 +89,7 @@ fn Stored.is_above(self, other: Stored, percent: Int) -> Bool {
 
 // The bands that NOTES.md describes, of what the file really stores for its first button.
 fn bands_in(packing: Packing) -> List<List<Stored>> {
-  button = packing.buttons[0].button
+  button = packing.captured()[0].button
   shape = button.code.shape
   sent = Legacy.expand(packing.file, 0, 1)[..shape.size()]
   var stored = sent.map(pulse => Stored { pulses: [], sent: Int(pulse).abs() })
@@ -146,7 +146,7 @@ test "unless there's a warning, bands share no length, and each has as few as it
   for tolerance in [5, 10, 20, 30, 60] {
     text = captures_text("a", crowded_presses(edit rng))
     packing = pack(text, tolerance, 1024) catch :refused(_) { continue }
-    if packing.buttons[0].shares_lengths { continue }
+    if packing.captured()[0].shares_lengths { continue }
     var used = Set<Int>()
     for band in bands_in(packing) {
       own = Set.of(band.map(it => it.sent))
@@ -155,14 +155,14 @@ test "unless there's a warning, bands share no length, and each has as few as it
       used.add_all(own)
     }
 
-    expect packing.buttons[0].button.code.lengths.size == used.size
+    expect packing.captured()[0].button.code.lengths.size == used.size
   }
 }
 
 test "noisy presses of real remotes get no warning" (command: u8, seed: u64) {
   hold = each(nec(command, 3), sony(command, 3), dish(command, 3), pioneer(command, 3))
   presses = List.filled_by(each(1, 3), at => noisy(hold, seed ^ u64(at)))
-  expect not pack(captures_text("a", presses), 20, 1024).buttons[0].shares_lengths
+  expect not pack(captures_text("a", presses), 20, 1024).captured()[0].shares_lengths
 }
 
 test "bands never get a file refused, and only as many are given up as it takes" (seed: u64) {
@@ -176,15 +176,15 @@ test "bands never get a file refused, and only as many are given up as it takes"
 
   if shared_sizes.is_empty() { return }
   roomy = pack(text, 20, 1024)
-  var size = roomy.file.size, warned = roomy.buttons.map(named => named.shares_lengths)
-  for number, named in reverse roomy.buttons {
+  var size = roomy.file.size, warned = roomy.captured().map(named => named.shares_lengths)
+  for number, named in reverse roomy.captured() {
     saved = record_size(named.button.code) - shared_sizes[number]
     if saved <= 0 { continue }
     warned[number] = true
     for memory in [size - 1, size - saved] {
       tight = pack(text, 20, memory)
       expect tight.file.size == size - saved
-      expect tight.buttons.map(it => it.shares_lengths) == warned
+      expect tight.captured().map(it => it.shares_lengths) == warned
     }
 
     size -= saved

@@ -5,6 +5,7 @@ import ./captures { as_press, as_presses }
 import ./captures_file { Press, button_names, presses_of }
 import ./codes { Code }
 import ./controller { byte, opening, record_start, repeat, sends }
+import ./numbering { Update }
 import ./pulses { Capture, Tolerance }
 import ./shapes { shows_shape }
 
@@ -88,11 +89,20 @@ pub spec fn keeps_promises(file: [u8], start: Int, presses: [Press], tolerance: 
     }
 }
 
-// The button file has a record for each name in the captures file, in the order that they're first
-// named, and no others. Each keeps the promises for the presses that have its name.
-pub spec fn is_packed_from(file: [u8], lines: [Str], tolerance: Int) -> Bool {
-  byte(file, 0) == button_names(lines).size and every number, name in button_names(lines) {
-    keeps_promises(file, record_start(file, number), presses_of(lines, name), tolerance)
+// The captured name that belongs at each number, if any. They follow the base's last button, in the
+// order that they're first named.
+pub spec fn names_by_number(lines: [Str], update: Update) -> List<List<u8>?> {
+  List<List<u8>?>.filled(byte(update.base else [], 0), none)
+    + button_names(lines).map(name => some(name))
+}
+
+// The button file has a record for each of those numbers, and no others. Each that has a name keeps
+// the promises for the presses with that name.
+pub spec fn is_packed_from(file: [u8], names: [List<u8>?], lines: [Str], tolerance: Int) -> Bool {
+  byte(file, 0) == names.size and every number, entry in names {
+    if entry is some(name) {
+      keeps_promises(file, record_start(file, number), presses_of(lines, name), tolerance)
+    }
   }
 }
 

@@ -1,9 +1,11 @@
 // Words the results for the person who runs the command.
 import unicode
-import ./button_file { max_buttons, record_size }
+import ./button_file { Header, max_buttons, record_size }
 import ./codes { Mismatch, max_pulses }
 import ./comparison { Comparison, Replay, Row }
 import ./grouping { max_lengths }
+import ./kept { Kept }
+import ./numbering { BadUpdate }
 import ./packing { NamedButton, Packing, Problem, Refused }
 import ./pulses { Tolerance }
 
@@ -13,29 +15,41 @@ const headings: List<Text> = [
 ]
 
 pub fn summary(packing: Packing, comparison: Comparison, memory: Size) -> Text {
-  var lines: List<List<Text>> = [headings]
-  for number, named in packing.buttons { lines.push(cells(number, named, comparison.rows[number])) }
+  var lines: List<List<Text>> = [headings], compared = 0
+  for number, slot in packing.slots {
+    match slot {
+      :kept(kept) => lines.push(kept_cells(number, kept))
+      :captured(named) => {
+        lines.push(cells(number, named, comparison.rows[compared]))
+        compared += 1
+      }
+    }
+  }
+
   alignments = headings.map(name => if name == "button" { unicode.Align.left } else { :right })
   var text = unicode.format_table(lines, alignments) + "\n"
 
-  for named in packing.buttons {
+  captured = packing.captured()
+  for named in captured {
     for stray in named.button.strays {
       text.add("Rejected line {stray.capture.line} ({named.name}): {reason(stray.mismatch)}.\n")
     }
   }
 
-  for named in packing.buttons {
+  for named in captured {
     if named.shares_lengths {
       text.add("Warning: {named.name} shares lengths to save room.\n")
     }
   }
 
-  text.add(lookalikes(packing.buttons))
-  buttons = packing.buttons.size.with_noun("button", "buttons")
-  text.add("Wrote {buttons} in {packing.file.size} of {memory} bytes. ")
+  text.add(lookalikes(captured))
+  buttons = packing.slots.size.with_noun("button", "buttons")
+  text.add("Wrote {buttons} in {packing.file.size} of {memory} bytes.")
+  if captured.is_empty() { return text + "\n" }
+
   old_count = comparison.rows.count(row => row.old_result is :packed(_, _))
   old_bytes = comparison.old_file_size.with_noun("byte", "bytes")
-  text + "The old packer needs {old_bytes} for {old_count}.\n"
+  text + " The old packer needs {old_bytes} for {old_count}.\n"
 }
 
 fn lookalikes(buttons: [NamedButton]) -> Text {
@@ -49,6 +63,13 @@ fn lookalikes(buttons: [NamedButton]) -> Text {
   }
 
   text
+}
+
+fn kept_cells(number: Int, kept: Kept) -> List<Text> {
+  name = if kept.is_blank() { "(blank)" } else { "(kept)" }
+  Header { opening, repeat, length_count } = kept.header()
+  size = kept.bytes.size
+  ["{number}", name, "-", "{opening}", "{repeat}", "{length_count}", "{size}", "-", "-", "-"]
 }
 
 fn cells(number: Int, named: NamedButton, row: Row) -> List<Text> {
@@ -97,11 +118,20 @@ pub fn explain(problem: Problem, memory: Size) -> List<Text> {
   match problem {
     :bad_line(bad) => ["line {bad.line}: {bad.mistake.message}"]
     :no_captures => ["there are no captures"]
+    :bad_update(bad) => [mistake(bad)]
     :refused(buttons) => buttons.map(refused => "{refused.name}: {advice(refused)}")
     :no_room(:too_many_buttons(count)) => [
       "there are {count} buttons, and a file holds {max_buttons}",
     ]
     :no_room(:too_many_bytes(size)) => ["the file needs {size} bytes, and the memory has {memory}"]
+  }
+}
+
+fn mistake(bad: BadUpdate) -> Text {
+  match bad {
+    :damaged(damage) => "--base is damaged: {damage.message}"
+    :unplayable(number, flaw) =>
+      "--base is damaged at button {number}: {flaw.message}; replace or clear it"
   }
 }
 
