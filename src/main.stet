@@ -1,11 +1,11 @@
 // irpack CAPTURES --out FILE [--tolerance PERCENT] [--memory BYTES]
-//   [--base OLD]
+//   [--base OLD [--replace N=NAME]... [--clear N]...]
 import cli
 import io
 import system
 import ./comparison { compare }
 import ./distinct { keeps_buttons_apart }
-import ./numbering { Update }
+import ./numbering { Replacement, Update }
 import ./packing { Problem, pack }
 import ./promises { is_packed_from, names_by_number }
 import ./pulses { Tolerance }
@@ -42,7 +42,9 @@ claim before io.save(to, bytes, _) {
 claim before pack(_, _, _, update) {
   any cli.read<Options>(_, _, _, _, _) returned options {
     if options.base is some(base) {
-      any io.read(from, _) returned bytes { from == base.path() and update.base == bytes }
+      update.replace == options.replace
+        and update.clear == options.clear
+        and any io.read(from, _) returned bytes { from == base.path() and update.base == bytes }
     } else {
       update.base is none
     }
@@ -53,19 +55,25 @@ claim never uses files except [io.is_same_file, io.read, io.read_text, io.save]
 
 // Packs captures of infrared remote buttons into the controller's button file.
 data Options {
-  captures: cli.File,         // a line for each press, such as "power: +9000 -4500 +560"
-  out: cli.File,              // the button file to write
-  tolerance: Tolerance = 20,  // how far a replayed pulse may be from a captured one
-  memory: Size = 1024,        // the size of the controller's memory
-  base: cli.File?,            // a button file to start from, whose buttons keep their numbers
+  captures: cli.File,          // a line for each press, such as "power: +9000 -4500 +560"
+  out: cli.File,               // the button file to write
+  tolerance: Tolerance = 20,   // how far a replayed pulse may be from a captured one
+  memory: Size = 1024,         // the size of the controller's memory
+  base: cli.File?,             // a button file to start from, whose buttons keep their numbers
+  replace: List<Replacement>,  // put the captured button NAME at OLD's number N
+  clear: List<Int>,            // make OLD's number N a blank
 }
+  where base is not none or (replace.is_empty() and clear.is_empty()),
+    "--replace and --clear need --base"
 
 Options is cli.Cli {
   captures as "CAPTURES",
   out as "-o --out FILE",
   tolerance as "-t --tolerance PERCENT",
   memory as "-m --memory BYTES",
-  base as "--base OLD"
+  base as "--base OLD",
+  replace as "--replace N=NAME",
+  clear as "--clear N"
 }
 
 type Failure = not_packed(List<Text>) | bad_input(List<Text>) | not_written(Text)
@@ -82,7 +90,7 @@ fn read_captures(options: Options) -> Text {
 fn read_update(options: Options) -> Update {
   file = options.base else return Update {}
   base = io.read(file.path()) catch e { fail Failure.bad_input(["--base can't be read: {e}"]) }
-  Update { base }
+  Update { base, replace: options.replace, clear: options.clear }
 }
 
 fn run(options: Options) {

@@ -4,7 +4,7 @@ import server/scenarios {
   write_file,
 }
 import ./pulses { Micros }
-import ./records { file_of, raw_record }
+import ./records { blank, file_of, raw_record }
 import ./remotes { at_speed, captures_text, nec_frame, press }
 
 const two_buttons = """
@@ -284,6 +284,7 @@ const old_records: List<List<u8>> = [
 
 const odd_round = raw_record(0, 3, [600, 300], [0, 1, 0])
 const lamp_record = raw_record(3, 0, [300, 900], [1, 0, 1])
+const again_record = raw_record(3, 0, [290, 620], [1, 0, 1])
 
 // The machine also has those three buttons in `old`.
 fn with_base(captures: Str, scene: fn()) {
@@ -361,5 +362,124 @@ test "kept buttons count toward the memory and the 255 buttons" with scenarios {
     full = read_file_bytes("old")
     expect_refusal("in --base old -o old -m 9999", 1, "there are 256 buttons, and a file holds 255")
     expect read_file_bytes("old") == full
+  })
+}
+
+test "buttons are replaced and cleared, and a blank stays until it's replaced" with scenarios {
+  frame = " 2400 600 1200 600 600 25000"
+  captures = "fan: 300 300 900\nfan: 300 900 900\nfan: 300 300 900\n"
+    + "tv power:{frame.repeat(3)}\ntv power: 2400\ntv power:{frame.repeat(2)}\n"
+  with_base(captures, () => {
+    write_file("old", file_of(old_records + [lamp_record, again_record]))
+    expect_output(
+      `in --base old --out old --replace "1=tv power" --clear 0`,
+      """
+        #  button    accepted  opening  repeat  lengths  new bytes  new error  old bytes  old error
+        0  (blank)          -        1       0        1          9          -          -          -
+        1  tv power    2 of 3        0       6        4         20       0.0%         20       0.0%
+        2  (kept)           -        5       0        4         20          -          -          -
+        3  (kept)           -        3       0        2         13          -          -          -
+        4  (kept)           -        3       0        2         13          -          -          -
+        5  fan         2 of 3        3       0        2         13       0.0%         13       0.0%
+
+        Rejected line 5 (tv power): it ends too soon.
+        Rejected line 2 (fan): pulse 2 is 900 us, and not about 300.
+        Wrote 6 buttons in 89 of 1024 bytes. The old packer needs 34 bytes for 2.
+        """,
+    )
+
+    write_file("in", "# nothing new\n")
+    expect_output(
+      "in --base old --out out --clear 5 --clear 3 --memory 81",
+      """
+        #  button   accepted  opening  repeat  lengths  new bytes  new error  old bytes  old error
+        0  (blank)         -        1       0        1          9          -          -          -
+        1  (kept)          -        0       6        4         20          -          -          -
+        2  (kept)          -        5       0        4         20          -          -          -
+        3  (blank)         -        1       0        1          9          -          -          -
+        4  (kept)          -        3       0        2         13          -          -          -
+        5  (blank)         -        1       0        1          9          -          -          -
+
+        Wrote 6 buttons in 81 of 81 bytes.
+        """,
+    )
+
+    write_file("in", "a=b: 620 290 620\n")
+    expect run_command("in --base out --out out --replace 3=a=b").exit_code == 0
+    power = raw_record(0, 6, [600, 1200, 2400, 25_000], [2, 0, 1, 0, 0, 3])
+    expect read_file_bytes("out")
+      == file_of([blank, power, old_records[2], again_record, again_record, blank])
+  })
+}
+
+test "sharing and warnings go by the new numbers" with scenarios {
+  with_base("b: 167 611 167 444 167 778 167\na: 167 444 167 611 167 778 167\n", () => {
+    expect_output(
+      "in --base old --out new --replace 0=a --memory 83",
+      """
+        #  button  accepted  opening  repeat  lengths  new bytes  new error  old bytes  old error
+        0  a         1 of 1        7       0        4         21       0.0%         21       0.0%
+        1  (kept)         -        0       8        4         21          -          -          -
+        2  (kept)         -        5       0        4         20          -          -          -
+        3  b         1 of 1        7       0        3         18      19.0%         21       0.0%
+
+        Warning: b shares lengths to save room.
+        Warning: b can't be told from a at this tolerance.
+        Wrote 4 buttons in 81 of 83 bytes. The old packer needs 43 bytes for 2.
+        """,
+    )
+
+    expect_refusal(
+      "in --base old --out old --replace 0=a --memory 77",
+      1,
+      "the file needs 78 bytes, and the memory has 77",
+    )
+    expect read_file_bytes("old") == file_of(old_records)
+  })
+}
+
+test "an unplayable button can be cleared or replaced" with scenarios {
+  with_base("lamp: 900 300 900\nagain: 620 290 620\n", () => {
+    write_file("old", file_of([old_records[0], odd_round, old_records[2]]))
+    expect_output(
+      "in --base old --out out --replace 0=again --clear 1",
+      """
+        #  button   accepted  opening  repeat  lengths  new bytes  new error  old bytes  old error
+        0  again      1 of 1        3       0        2         13       0.0%         13       0.0%
+        1  (blank)         -        1       0        1          9          -          -          -
+        2  (kept)          -        5       0        4         20          -          -          -
+        3  lamp       1 of 1        3       0        2         13       0.0%         13       0.0%
+
+        Wrote 4 buttons in 56 of 1024 bytes. The old packer needs 27 bytes for 2.
+        """,
+    )
+
+    expect run_command("in --base old --out out --replace 1=again").exit_code == 0
+  })
+}
+
+test "each mistake in --replace or --clear is named" with scenarios {
+  with_base(rc_mm_buttons, () => {
+    mistakes: List<(Str, Str)> = [
+      ("--replace 1", "--replace has to be N=NAME, such as 2=mute (see --help)"),
+      ("--replace a=1", "--replace has to be N=NAME, such as 2=mute (see --help)"),
+      ("--clear 1,2", "--clear has to be an integer (see --help)"),
+      ("--replace 3=a", "number 3 isn't in --base, which has 3 buttons, counted from 0"),
+      ("--clear -1", "number -1 isn't in --base, which has 3 buttons, counted from 0"),
+      ("--clear 1 --clear 01", "number 1 is given twice to --replace or --clear"),
+      ("--clear 1 --replace 1=a", "number 1 is given twice to --replace or --clear"),
+      ("--replace 1=a --replace 1=b", "number 1 is given twice to --replace or --clear"),
+      ("--replace 1=A", `--replace names "A", which wasn't captured`),
+      ("--replace 1=", `--replace names "", which wasn't captured`),
+      ("--replace 0=a --replace 1=a", `the name "a" is given twice to --replace`),
+    ]
+
+    for (options, message) in mistakes {
+      expect_refusal("in --base old -o out {options}", 2, message)
+    }
+
+    for options in ["--clear 0", "--replace 0=a"] {
+      expect_refusal("in -o out {options}", 2, "--replace and --clear need --base (see --help)")
+    }
   })
 }

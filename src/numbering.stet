@@ -1,24 +1,81 @@
 // Decides which button gets each number in the new file.
 import ./button_file { Damage, decode }
 import ./captures { ButtonCaptures }
+import ./controller { is_record }
 import ./kept { Flaw, Kept }
 
-// The file to start from, if there is one.
-pub data Update { base: List<u8>? = none }
+pub data Replacement { number: Int, name: Text }
+
+pub Replacement is Shown {
+  fn text(self) -> Text { "{@number}={@name}" }
+}
+
+pub Replacement is FromText {
+  misfit = "has to be N=NAME, such as 2=mute"
+
+  fn read(text: Str) -> Replacement? {
+    (number, name) = text.cut('=')
+    Replacement { number: try number.to_int(), name: try name }
+  }
+}
+
+// The file to start from, if there is one, and the numbers in it to replace by name or to clear.
+pub data Update { base: List<u8>? = none, replace: List<Replacement> = [], clear: List<Int> = [] }
 
 // What's at one number. T is as much as has been worked out about a captured button.
 pub type Slot<T> = kept(Kept) | captured(T)
 
-pub type BadUpdate = damaged(Damage) | unplayable(number: Int, flaw: Flaw)
+pub type BadUpdate =
+  | damaged(Damage)
+  | unplayable(number: Int, flaw: Flaw)
+  | no_such_number(number: Int, count: Int)
+  | number_twice(Int)
+  | not_captured(Text)
+  | name_twice(Text)
 
 pub fn arrange(take heard: List<ButtonCaptures>, update: Update) -> List<Slot<ButtonCaptures>> {
   records = decode(update.base else [0]) catch damage { fail BadUpdate.damaged(damage) }
+  check_numbers(update.replace.map(it => it.number) + update.clear, records.size)
+  check_names(update.replace.map(it => it.name), heard)
+
   var slots = List<Slot<ButtonCaptures>>()
-  for number, bytes in records {
-    kept = Kept(bytes) catch flaw { fail BadUpdate.unplayable(number, flaw) }
-    slots.push(:kept(kept))
+  for number, bytes in records { slots.push(slot_at(number, bytes, heard, update)) }
+  for button in take heard {
+    if not update.replace.any(it => it.name == button.name) { slots.push(:captured(button)) }
   }
 
-  for button in take heard { slots.push(:captured(button)) }
   slots
+}
+
+fn check_numbers(numbers: [Int], count: Int) {
+  for at, number in numbers {
+    if number < 0 or number >= count { fail BadUpdate.no_such_number(number, count) }
+    if numbers[..at].has(number) { fail BadUpdate.number_twice(number) }
+  }
+}
+
+fn check_names(names: [Text], heard: [ButtonCaptures]) {
+  for at, name in names {
+    if not heard.any(button => button.name == name) { fail BadUpdate.not_captured(name) }
+    if names[..at].has(name) { fail BadUpdate.name_twice(name) }
+  }
+}
+
+// What becomes of the base's record at this number. It only has to be playable if it stays.
+fn slot_at(
+  number: Int,
+  bytes: [u8],
+  heard: [ButtonCaptures],
+  update: Update,
+) -> Slot<ButtonCaptures> {
+  proved require is_record(bytes)
+
+  if update.replace.first_where(it => it.number == number) is some(replacement) {
+    button =
+      heard.first_where(it => it.name == replacement.name) else panic("the names have been checked")
+    return :captured(button)
+  }
+
+  if update.clear.has(number) { return :kept(Kept.blank()) }
+  :kept(Kept(bytes) catch flaw { fail BadUpdate.unplayable(number, flaw) })
 }

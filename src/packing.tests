@@ -2,7 +2,9 @@
 import random
 import ./codes { Mismatch }
 import ./legacy { Legacy }
+import ./numbering { Replacement }
 import ./pulses { Micros }
+import ./records { any_record, blank, file_of, is_played_in_turn }
 import ./remotes {
   at_speed, captures_text, dish, nec, noisy, numbered, pioneer, press, share_a_length, sony,
 }
@@ -192,4 +194,41 @@ test "bands never get a file refused, and only as many are given up as it takes"
 
   expect size <= 1 + shared_sizes.sum()
   expect pack(text, 20, size - 1) fails :no_room(:too_many_bytes(size))
+}
+
+fn line_for(name: Int) -> Text { captures_text("b{name}", [sony(u8(name), 3)]) }
+
+fn record_alone(name: Int) -> List<u8> { pack(line_for(name), 20, 1024).file[1..] }
+
+test "an update gives the base's records, with just the changes that were asked for" (seed: u64) {
+  var rng = random.new(seed), names = List.filled_by(rng.below(5), at => at)
+  rng.shuffle(edit names)
+  text = names.map(name => line_for(name)).join("")
+  var records = List.filled_by(rng.below(6), _ => any_record(edit rng))
+  base = file_of(records)
+
+  var update = Update { base }, unplayable = List<Int>()
+  for number in 0..records.size {
+    choice = rng.below(3)
+    if choice == 0 {
+      update.clear.push(number)
+      records[number] = blank
+    } else if choice == 1 and not names.is_empty() {
+      name = names.remove(rng.below(names.size))
+      update.replace.push(Replacement { number, name: "b{name}" })
+      records[number] = record_alone(name)
+    } else if not is_played_in_turn(base, number) {
+      unplayable.push(number)
+    }
+  }
+
+  rng.shuffle(edit update.replace)
+  if unplayable.first() is some(first) {
+    expect pack(text, 20, 1024, update) fails :bad_update(:unplayable(first, _))
+    return
+  }
+
+  expected = file_of(records + names.map(name => record_alone(name)))
+  expect pack(text, 20, expected.size, update).file == expected
+  expect pack(text, 20, expected.size - 1, update) fails :no_room(_)
 }

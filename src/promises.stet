@@ -89,11 +89,21 @@ pub spec fn keeps_promises(file: [u8], start: Int, presses: [Press], tolerance: 
     }
 }
 
-// The captured name that belongs at each number, if any. They follow the base's last button, in the
-// order that they're first named.
+// The captured name that belongs at each number, if any. Those that replace nothing follow the
+// base's last button, in the order that they're first named.
 pub spec fn names_by_number(lines: [Str], update: Update) -> List<List<u8>?> {
-  List<List<u8>?>.filled(byte(update.base else [], 0), none)
-    + button_names(lines).map(name => some(name))
+  added = button_names(lines).filter(name => not is_replacement(name, update))
+  range_list(0, byte(update.base else [], 0)).map(number => replacement_at(number, update))
+    + added.map(name => some(name))
+}
+
+pub spec fn replacement_at(number: Int, update: Update) -> List<u8>? {
+  replacement = try update.replace.first_where(it => it.number == number)
+  replacement.name.bytes
+}
+
+pub spec fn is_replacement(name: [u8], update: Update) -> Bool {
+  any it in update.replace { it.name.bytes == name }
 }
 
 // The button file has a record for each of those numbers, and no others. Each that has a name keeps

@@ -2,6 +2,8 @@
 import random
 import ./legacy { Legacy }
 
+pub const blank: List<u8> = [0x01, 0x00, 0x01, 0x00, 0x00, 0x00, 0x00, 0x01, 0x00]
+
 // An extra reference becomes the padding.
 pub fn raw_record(opening: Int, repeat: Int, lengths: [Int], references: [Int]) -> List<u8> {
   var bytes: List<u8> = [u8(lengths.size)]

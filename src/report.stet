@@ -132,6 +132,11 @@ fn mistake(bad: BadUpdate) -> Text {
     :damaged(damage) => "--base is damaged: {damage.message}"
     :unplayable(number, flaw) =>
       "--base is damaged at button {number}: {flaw.message}; replace or clear it"
+    :no_such_number(number, count) =>
+      "number {number} isn't in --base, which has {count.with_noun("button")}, counted from 0"
+    :number_twice(number) => "number {number} is given twice to --replace or --clear"
+    :not_captured(name) => "--replace names \"{name}\", which wasn't captured"
+    :name_twice(name) => "the name \"{name}\" is given twice to --replace"
   }
 }
 
