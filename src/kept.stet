@@ -3,6 +3,7 @@
 import ./button_file { Header, read_header }
 import ./controller
 import ./grouping { max_lengths }
+import ./pulses { Capture, Tolerance, is_within }
 
 const blank_bytes: List<u8> = [1, 0, 1, 0, 0, 0, 0, 1, 0]
 
@@ -39,6 +40,21 @@ pub fn Kept.blank() -> Kept { Kept { bytes: blank_bytes } }
 pub fn Kept.is_blank(self) -> Bool { @bytes == blank_bytes }
 
 pub fn Kept.header(self) -> Header { header_of(@bytes) }
+
+// Whether one press sends each of the captured pulses, to within the tolerance.
+pub fn Kept.replays(self, capture: Capture, tolerance: Tolerance) -> Bool {
+  Header { opening, repeat, .. } = @header()
+  tap = Int(if opening > 0 { opening } else { repeat })
+
+  // A capture never has a last off, though a record may, even if it doesn't repeat.
+  size = capture.pulses.size
+  if size < tap - 1 or (repeat == 0 and size > tap) { return false }
+
+  every at, captured in capture.pulses {
+    place = if at < opening { at } else { opening + (at - opening) % repeat }
+    is_within(length_at(@bytes, reference_at(@bytes, place)), captured, tolerance)
+  }
+}
 
 fn header_of(record: [u8]) -> Header { read_header(record) else panic("a record has a header") }
 

@@ -300,7 +300,7 @@ fn expect_output(arguments: Str, report: Str) {
 }
 
 test "captured buttons follow those of the base, which are kept" with scenarios {
-  with_base("lamp: 900 300 900\n", () => {
+  with_base("lamp: 900 300 900\nagain: 620 290 620\n", () => {
     expect_output(
       "in --base old --out old",
       """
@@ -309,12 +309,14 @@ test "captured buttons follow those of the base, which are kept" with scenarios 
         1  (kept)         -        0       8        4         21          -          -          -
         2  (kept)         -        5       0        4         20          -          -          -
         3  lamp      1 of 1        3       0        2         13       0.0%         13       0.0%
+        4  again     1 of 1        3       0        2         13       0.0%         13       0.0%
 
-        Wrote 4 buttons in 68 of 1024 bytes. The old packer needs 14 bytes for 1.
+        Warning: again can't be told from button 0 at this tolerance.
+        Wrote 5 buttons in 81 of 1024 bytes. The old packer needs 27 bytes for 2.
         """,
     )
 
-    expect read_file_bytes("old") == file_of(old_records + [lamp_record])
+    expect read_file_bytes("old") == file_of(old_records + [lamp_record, again_record])
   })
 }
 

@@ -1,11 +1,12 @@
 // Words the results for the person who runs the command.
 import unicode
 import ./button_file { Header, max_buttons, record_size }
+import ./buttons { Button }
 import ./codes { Mismatch, max_pulses }
 import ./comparison { Comparison, Replay, Row }
 import ./grouping { max_lengths }
 import ./kept { Kept }
-import ./numbering { BadUpdate }
+import ./numbering { BadUpdate, Slot }
 import ./packing { NamedButton, Packing, Problem, Refused }
 import ./pulses { Tolerance }
 
@@ -43,6 +44,11 @@ pub fn summary(packing: Packing, comparison: Comparison, memory: Size) -> Text {
   }
 
   text.add(lookalikes(captured))
+  for named in captured {
+    number = packing.slots.find_where(slot => is_kept_copy(slot, named.button)) else continue
+    text.add("Warning: {named.name} can't be told from button {number} at this tolerance.\n")
+  }
+
   buttons = packing.slots.size.with_noun("button", "buttons")
   text.add("Wrote {buttons} in {packing.file.size} of {memory} bytes.")
   if captured.is_empty() { return text + "\n" }
@@ -63,6 +69,13 @@ fn lookalikes(buttons: [NamedButton]) -> Text {
   }
 
   text
+}
+
+// Whether the slot has a kept button that would do for every accepted capture of this one.
+fn is_kept_copy(slot: Slot<NamedButton>, button: Button) -> Bool {
+  slot is :kept(kept)
+    and not kept.is_blank()
+    and button.accepted.all(capture => kept.replays(capture, button.tolerance))
 }
 
 fn kept_cells(number: Int, kept: Kept) -> List<Text> {

@@ -1,12 +1,14 @@
 import random
 import ./comparison { compare }
 import ./legacy { Legacy }
+import ./numbering { Replacement, Update }
 import ./packing { pack }
 import ./pulses { Micros }
+import ./records { blank, file_of, raw_record }
 import ./remotes { captures_text, noisy, sony }
 
-fn report_on(text: Str, tolerance: Tolerance) -> List<Text> {
-  packing = pack(text, tolerance, 1 << 20)
+fn report_on(text: Str, tolerance: Tolerance, update: Update = Update {}) -> List<Text> {
+  packing = pack(text, tolerance, 1 << 20, update)
   summary(packing, compare(packing), 1 << 20).lines().map(line => line.words().list().join(" "))
 }
 
@@ -76,4 +78,33 @@ test "the report gives each button's number in the file, and every stray's line"
 
   expect report.filter(line => line.starts_with("Rejected")).map(line => Text(line.cut(':').0))
     == expected
+}
+
+fn flashes(lengths: [Int]) -> List<u8> {
+  file_of(lengths.map(length => raw_record(1, 0, [length], [0])))
+}
+
+fn warnings(text: Str, update: Update) -> List<Text> {
+  report_on(text, 20, update).filter(line => line.starts_with("Warning"))
+}
+
+test "warnings of a button stored twice come last, by number, and name the lowest" {
+  replace: List<Replacement> = [Replacement { number: 0, name: "c" }]
+  update = Update { base: flashes([9000, 500, 510, 500, 9000]), replace, clear: [1] }
+  expect warnings("a: 500\nb: 500\nc: 9000\n", update) == [
+    "Warning: b can't be told from a at this tolerance.",
+    "Warning: c can't be told from button 4 at this tolerance.",
+    "Warning: a can't be told from button 2 at this tolerance.",
+    "Warning: b can't be told from button 2 at this tolerance.",
+  ]
+}
+
+test "a kept button has to replay every accepted capture, but needn't replay a stray" {
+  update = Update { base: flashes([500]) }
+  expect warnings("a: 500\na: 700\n", update).is_empty()
+  expect warnings("a: 500\na: 500\na: 9000\n", update).size == 1
+}
+
+test "a blank isn't a copy of any button" {
+  expect warnings("a: 1\n", Update { base: file_of([blank]) }).is_empty()
 }
