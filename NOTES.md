@@ -35,6 +35,7 @@
   is damaged, whatever is replaced or cleared.
 - A malformed line of captures is reported before a wrong N or NAME or a damaged `--base`, and those
   before a button that can't be learned.
+- With `--base`, a run whose `--out` had a file that changes meanwhile writes nothing, and exits with 3.
 - Rejected lines, each kind of warning and refused buttons are listed by their new numbers.
 - A kept button replays a capture if one press of it could give that capture, as for any other button.
 - A line that begins with `#:`, after any spaces, is a capture, and is refused if it's malformed. Any

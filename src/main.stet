@@ -1,6 +1,7 @@
 // irpack CAPTURES --out FILE [--tolerance PERCENT] [--memory BYTES]
 //   [--base OLD [--replace N=NAME]... [--clear N]...]
 import cli
+import file_changes { Snapshot }
 import io
 import system
 import ./comparison { compare }
@@ -12,12 +13,12 @@ import ./pulses { Tolerance }
 import ./report
 
 // Only a file that the old expander has replayed is saved.
-claim before io.save(_, bytes, _) {
+claim before save(_, bytes, _) {
   any compare(packing) returned _ { packing.file == bytes }
 }
 
 // It's the one that was packed for the tolerance and the memory on the command line, and it fits.
-claim before io.save(_, bytes, _) {
+claim before save(_, bytes, _) {
   any cli.read<Options>(_, _, _, _, _) returned options {
     bytes.size <= options.memory and any pack(_, tolerance, _, _) returned packing {
       packing.file == bytes and tolerance == options.tolerance
@@ -26,7 +27,7 @@ claim before io.save(_, bytes, _) {
 }
 
 // It goes to --out, and keeps the spec's rules for the text that was read from CAPTURES.
-claim before io.save(to, bytes, _) {
+claim before save(to, bytes, _) {
   any cli.read<Options>(_, _, _, _, _) returned options {
     to == options.out.path() and any io.read_text(from, _) returned text {
       from == options.captures.path() and any pack(_, _, _, update) returned _ {
@@ -51,7 +52,7 @@ claim before pack(_, _, _, update) {
   }
 }
 
-claim never uses files except [io.is_same_file, io.read, io.read_text, io.save]
+claim never uses files except [io.is_same_file, io.read, io.read_text, io.stat, save]
 
 // Packs captures of infrared remote buttons into the controller's button file.
 data Options {
@@ -93,12 +94,37 @@ fn read_update(options: Options) -> Update {
   Update { base, replace: options.replace, clear: options.clear }
 }
 
+// --out may be the base, so an update only replaces it while it has the bytes that it had before
+// the base was read. Otherwise a button that another run has saved since would be lost. Asking
+// whether they're the same file won't do, since the answer can be no during that run's save.
+fn expected_at_out(options: Options) -> Snapshot? {
+  if options.base is none { return none }
+  stat = try io.stat(options.out.path())
+
+  // A stream or an empty file has no buttons to lose.
+  if stat.kind != :file or stat.size == 0 { return none }
+  Snapshot { bytes: io.read(options.out.path()) }
+}
+
+fn save(out: Path, file: [u8], expected: Snapshot?) {
+  // Either way, it writes only this file, and only there.
+  claim never uses files except [io.save, Snapshot.replace_if_unchanged]
+  claim before io.save(to, bytes, _) { to == out and bytes == file }
+  claim before Snapshot.replace_if_unchanged(_, to, bytes, _) { to == out and bytes == file }
+  claim if succeeds {
+    io.save returned _ or Snapshot.replace_if_unchanged returned _
+  }
+
+  if expected is some(seen) { seen.replace_if_unchanged(out, file) } else { io.save(out, file) }
+}
+
 fn run(options: Options) {
   // Success means that the file was saved, and a refusal that it wasn't touched.
-  claim if succeeds { io.save returned _ }
-  claim if fails :not_packed(_) or fails :bad_input(_) { io.save never called }
+  claim if succeeds { save returned _ }
+  claim if fails :not_packed(_) or fails :bad_input(_) { save never called }
 
   text = read_captures(options)
+  expected = expected_at_out(options) catch e { fail Failure.bad_input(["can't read {e}"]) }
   update = read_update(options)
   packing = pack(text, options.tolerance, options.memory, update) catch problem {
     messages = report.explain(problem, options.memory)
@@ -111,7 +137,7 @@ fn run(options: Options) {
     fail Failure.not_written("{e}")
   }
 
-  io.save(options.out.path(), packing.file) catch e { fail Failure.not_written("{e}") }
+  save(options.out.path(), packing.file, expected) catch e { fail Failure.not_written("{e}") }
 
   // There, the report would become part of the button file.
   if is_out_stdout { return io.print_error(summary.trim_end()) }

@@ -485,3 +485,16 @@ test "each mistake in --replace or --clear is named" with scenarios {
     }
   })
 }
+
+test "whatever fails in an update, the files are the old ones or the new ones" with scenarios {
+  with_base("lamp: 900 300 900\n", () => {
+    check_all_or_nothing("in --base old -o {each("old", "out")} --replace 1=lamp --clear 0")
+  })
+}
+
+test "of two updates at once, neither undoes the other" with scenarios {
+  with_base("", () => {
+    update = "in --base old -o {each("old", "./old")}"
+    check_concurrent("{update} --clear 0", "{update} --clear 1", busy: ["changed"])
+  })
+}

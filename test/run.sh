@@ -26,3 +26,15 @@ for out in /dev/stdout redirected; do
   cmp buttons redirected
   grep -qF 'Wrote 1 button in 17 of 17 bytes.' report
 done
+
+# So it does in an update, whose base may be a pipe.
+cat buttons | "$PROGRAM" /dev/null --base /dev/stdin --out /dev/stdout 2> report | cat > piped
+cmp buttons piped
+"$PROGRAM" /dev/null --base buttons --out /dev/stdout 2> report > redirected
+cmp buttons redirected
+
+# An update in place goes through a link, which stays a link.
+ln -s buttons link
+"$PROGRAM" /dev/null --base link --out link --clear 0 > report
+test -L link
+test "$(od -An -v -tx1 buttons | tr -d ' \n')" = 01010001000000000100
