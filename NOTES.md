@@ -1,6 +1,10 @@
 # Notes
 
 ## Open questions
+- **Is a message enough where rule 6 can't be kept?** A disk can fail just after the new file has taken
+  the old one's place. An update then puts back what was there, and if that fails too, it says that
+  `--out` may be the new file. Without `--base`, where nothing was to change, or if `--out` was empty,
+  the whole new file stays, and the run exits with 3.
 - **Should a kept button's last off count when it's compared with captures?** It doesn't. The old
   packer may have stored one in a button that doesn't repeat, and a capture's is always dropped. So
   such a button still gets the warning that it's probably stored twice.
@@ -35,7 +39,7 @@
   is damaged, whatever is replaced or cleared.
 - A malformed line of captures is reported before a wrong N or NAME or a damaged `--base`, and those
   before a button that can't be learned.
-- With `--base`, a run whose `--out` had a file that changes meanwhile writes nothing, and exits with 3.
+- With `--base`, a run whose `--out` is changed meanwhile writes nothing, and exits with 3.
 - Rejected lines, each kind of warning and refused buttons are listed by their new numbers.
 - A kept button replays a capture if one press of it could give that capture, as for any other button.
 - A line that begins with `#:`, after any spaces, is a capture, and is refused if it's malformed. Any

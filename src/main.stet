@@ -52,7 +52,17 @@ claim before pack(_, _, _, update) {
   }
 }
 
-claim never uses files except [io.is_same_file, io.read, io.read_text, io.stat, save]
+// Only a save that failed is undone, and only with what was found there.
+claim before undo_save(to, _, earlier) {
+  save(out: to) failed
+    and if earlier.bytes is some(bytes) {
+      any io.read(from, _) returned found { from == to and found == bytes }
+    } else {
+      any io.stat(from) returned found { from == to and found is none }
+    }
+}
+
+claim never uses files except [io.is_same_file, io.read, io.read_text, io.stat, save, undo_save]
 
 // Packs captures of infrared remote buttons into the controller's button file.
 data Options {
@@ -99,7 +109,7 @@ fn read_update(options: Options) -> Update {
 // whether they're the same file won't do, since the answer can be no during that run's save.
 fn expected_at_out(options: Options) -> Snapshot? {
   if options.base is none { return none }
-  stat = try io.stat(options.out.path())
+  stat = io.stat(options.out.path()) else return Snapshot { bytes: none }
 
   // A stream or an empty file has no buttons to lose.
   if stat.kind != :file or stat.size == 0 { return none }
@@ -116,6 +126,25 @@ fn save(out: Path, file: [u8], expected: Snapshot?) {
   }
 
   if expected is some(seen) { seen.replace_if_unchanged(out, file) } else { io.save(out, file) }
+}
+
+// A save can fail after the new file has taken its place, as when its folder can't be synced.
+fn undo_save(out: Path, file: [u8], earlier: Snapshot) {
+  claim never uses files except [
+    files.read,
+    Snapshot.replace_if_unchanged,
+    Snapshot.remove_if_unchanged,
+  ]
+  claim before Snapshot.replace_if_unchanged(_, to, bytes, _) {
+    to == out and earlier.bytes == bytes
+  }
+
+  claim before Snapshot.remove_if_unchanged(_, path) { path == out and earlier.bytes is none }
+
+  now = file_changes.snapshot(out)
+  if now.bytes != file or now.bytes == earlier.bytes { return }
+  bytes = earlier.bytes else return now.remove_if_unchanged(out)
+  now.replace_if_unchanged(out, bytes)
 }
 
 fn run(options: Options) {
@@ -137,7 +166,15 @@ fn run(options: Options) {
     fail Failure.not_written("{e}")
   }
 
-  save(options.out.path(), packing.file, expected) catch e { fail Failure.not_written("{e}") }
+  save(options.out.path(), packing.file, expected) catch e {
+    if expected is some(earlier) and e.reason != :changed {
+      undo_save(options.out.path(), packing.file, earlier) catch _ {
+        fail Failure.not_written("{e}; the save couldn't be undone, so --out may be the new file")
+      }
+    }
+
+    fail Failure.not_written("{e}")
+  }
 
   // There, the report would become part of the button file.
   if is_out_stdout { return io.print_error(summary.trim_end()) }

@@ -498,3 +498,29 @@ test "of two updates at once, neither undoes the other" with scenarios {
     check_concurrent("{update} --clear 0", "{update} --clear 1", busy: ["changed"])
   })
 }
+
+test "if an update's save fails at any step, the files are as they were" with scenarios {
+  (out, step) = (each("old", "out", "new"), each(0..10))
+  with_base("", () => {
+    earlier = read_file_bytes(out)
+    scenarios.main_host().edit_disk(disk => { disk.failing_changes = [disk.changes_tried + step] })
+    if run_command("in --base old -o {out} --clear 0").exit_code == 0 {
+      expect read_file_bytes(out) == file_of([blank] + old_records[1..])
+    } else {
+      expect read_file_bytes(out) == earlier
+      expect read_file_bytes("old") == file_of(old_records)
+    }
+  })
+}
+
+test "if a failed save can't be undone, the message says so" with scenarios {
+  with_base("", () => {
+    scenarios.main_host().edit_disk(disk => { disk.syncs_before_failure = 1 })
+    expect_refusal(
+      "in --base old -o old --clear 0",
+      3,
+      `"old": the system reported an error; `
+        + "the save couldn't be undone, so --out may be the new file",
+    )
+  })
+}
