@@ -11,6 +11,7 @@ import ./packing { Problem, pack }
 import ./promises { is_packed_from, names_by_number }
 import ./pulses { Tolerance }
 import ./report
+import ./update_rules { every_button_alternates, keeps_the_rest, places_every_name }
 
 // Only a file that the old expander has replayed is saved.
 claim before save(_, bytes, _) {
@@ -34,6 +35,9 @@ claim before save(to, bytes, _) {
         names = names_by_number(text.lines(), update)
         is_packed_from(bytes, names, text.lines(), options.tolerance)
           and keeps_buttons_apart(bytes, names, text.lines(), options.tolerance)
+          and places_every_name(text.lines(), update)
+          and keeps_the_rest(bytes, update)
+          and every_button_alternates(bytes)
       }
     }
   }

@@ -1,7 +1,7 @@
 // Decides which button gets each number in the new file.
-import ./button_file { Damage, decode }
+import ./button_file { Damage, decode, has_at }
 import ./captures { ButtonCaptures }
-import ./controller { is_record }
+import ./controller { byte, is_record, record_start }
 import ./kept { Flaw, Kept }
 
 pub data Replacement { number: Int, name: Text }
@@ -34,20 +34,28 @@ pub type BadUpdate =
   | name_twice(Text)
 
 pub fn arrange(take heard: List<ButtonCaptures>, update: Update) -> List<Slot<ButtonCaptures>> {
+  claim if succeeds { is_arranged(result, old heard, update) }
+
   records = decode(update.base else [0]) catch damage { fail BadUpdate.damaged(damage) }
   check_numbers(update.replace.map(it => it.number) + update.clear, records.size)
   check_names(update.replace.map(it => it.name), heard)
 
   var slots = List<Slot<ButtonCaptures>>()
-  for number, bytes in records { slots.push(slot_at(number, bytes, heard, update)) }
-  for button in take heard {
-    if not update.replace.any(it => it.name == button.name) { slots.push(:captured(button)) }
+  for number, bytes in records {
+    invariant slots.size == number
+      and every at, slot in slots { is_asked_for(slot, at, heard, update) }
+
+    slots.push(slot_at(number, bytes, heard, update))
   }
 
-  slots
+  heard.retain(button => not update.replace.any(it => it.name == button.name))
+  slots + heard.map(button => Slot<ButtonCaptures>.captured(button))
 }
 
 fn check_numbers(numbers: [Int], count: Int) {
+  claim succeeds
+    == every at, number in numbers { 0 <= number < count and not numbers[..at].has(number) }
+
   for at, number in numbers {
     if number < 0 or number >= count { fail BadUpdate.no_such_number(number, count) }
     if numbers[..at].has(number) { fail BadUpdate.number_twice(number) }
@@ -78,4 +86,42 @@ fn slot_at(
 
   if update.clear.has(number) { return :kept(Kept.blank()) }
   :kept(Kept(bytes) catch flaw { fail BadUpdate.unplayable(number, flaw) })
+}
+
+// Each of the base's numbers has what was asked for, and the other captured buttons follow.
+pub spec fn is_arranged(
+  slots: [Slot<ButtonCaptures>],
+  heard: [ButtonCaptures],
+  update: Update,
+) -> Bool {
+  count = byte(update.base else [], 0)
+  added = heard.filter(button => not update.replace.any(it => it.name == button.name))
+  has_sound_numbers(update, count)
+    and slots.size == count + added.size
+    and (every number in 0..count { is_asked_for(slots[number], number, heard, update) })
+    and every at, button in added { slots[count + at] is :captured(same) and same == button }
+}
+
+spec fn has_sound_numbers(update: Update, count: Int) -> Bool {
+  every at, it in update.replace {
+    0 <= it.number < count
+      and not update.clear.has(it.number)
+      and every earlier in 0..at { update.replace[earlier].number != it.number }
+  }
+}
+
+spec fn is_asked_for(
+  slot: Slot<ButtonCaptures>,
+  number: Int,
+  heard: [ButtonCaptures],
+  update: Update,
+) -> Bool {
+  base = update.base else []
+  if update.replace.first_where(it => it.number == number) is some(replacement) {
+    slot is :captured(button) and heard.has(button) and button.name == replacement.name
+  } else if update.clear.has(number) {
+    slot is :kept(kept) and kept.is_blank()
+  } else {
+    slot is :kept(kept) and has_at(base, record_start(base, number), kept.bytes)
+  }
 }

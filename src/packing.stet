@@ -1,5 +1,5 @@
 // Turns the captures file into the button file.
-import ./button_file { NoRoom, encode, holds_anywhere, record, record_size }
+import ./button_file { NoRoom, encode, has_at, holds_anywhere, record, record_size }
 import ./buttons { Button, Refusal, learn }
 import ./captures { BadLine, ButtonCaptures, parse }
 import ./captures_file { presses_of }
@@ -7,9 +7,14 @@ import ./controller { record_start }
 import ./distinct { different_buttons_get_different_codes, keeps_buttons_apart }
 import ./numbering { BadUpdate, Slot, Update, arrange }
 import ./promises {
-  is_packed_from, is_true_account, keeps_promises, names_by_number, stored_button_keeps_promises,
+  alternates, goes_on_if_it_repeats, is_packed_from, is_true_account, keeps_promises,
+  names_by_number, stored_button_keeps_promises,
 }
 import ./pulses { Tolerance }
+import ./update_rules {
+  arranged_slots_have_their_names, copied_record_is_the_same, every_button_alternates,
+  has_same_record, keeps_the_rest, kept_button_alternates, places_every_name,
+}
 
 // A button shares lengths if it had to do without its bands.
 pub data NamedButton { name: Text, button: Button, shares_lengths: Bool }
@@ -43,11 +48,16 @@ pub fn pack(text: Str, tolerance: Tolerance, memory: Size, update: Update = Upda
   }
 
   claim if succeeds { result.accounts_for(names, text.lines(), tolerance) }
+  claim if succeeds { places_every_name(text.lines(), update) }
+  claim if succeeds { keeps_the_rest(result.file, update) }
+  claim if succeeds { every_button_alternates(result.file) }
 
   heard = parse(text) catch e { fail Problem.bad_line(e) }
   if heard.is_empty() and update.base is none { fail Problem.no_captures }
 
+  spec parsed = heard
   arranged = arrange(heard, update) catch e { fail Problem.bad_update(e) }
+  proof arranged_slots_have_their_names(arranged, parsed, text.lines(), update)
   slots = fit(learn_all(arranged, tolerance), memory)
   records = slots.map(slot => record_in(slot))
   file = encode(records, memory) catch e { fail Problem.no_room(e) }
@@ -64,6 +74,24 @@ pub fn pack(text: Str, tolerance: Tolerance, memory: Size, update: Update = Upda
       holds_anywhere(file, start, records[number], named.button.code)
       stored_button_keeps_promises(file, start, named.button, presses.captures)
     }
+  }
+
+  prove every number, slot in slots {
+    start = record_start(file, number)
+    alternates(file, start) and goes_on_if_it_repeats(file, start)
+  } by {
+    if slot is :kept(kept) {
+      kept_button_alternates(file, record_start(file, number), kept.bytes)
+    }
+  }
+
+  spec base = update.base else []
+  prove every number, slot in slots {
+    if slot is :kept(kept) and has_at(base, record_start(base, number), kept.bytes) {
+      has_same_record(file, base, number)
+    }
+  } by {
+    if slot is :kept(kept) { copied_record_is_the_same(file, base, number, kept.bytes) }
   }
 
   // One signal can't be within the tolerance of two presses that differ by twice as much.
