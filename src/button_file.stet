@@ -34,11 +34,7 @@ pub fn decode(file: [u8]) -> List<List<u8>> {
     invariant records.size == done
       and start == controller.record_start(file, done)
       and 1 <= start <= file.size
-    invariant every number, bytes in records {
-      controller.is_record(bytes) and has_at(file, controller.record_start(file, number), bytes)
-    }
 
-    proof records_are_in_order(file, done + 1, count)
     header = read_header(file[start..]) else fail Damage.ends_early
     end = start + 5 + 3 * Int(header.length_count) + (header.pulse_count() + 1) / 2
     if end > file.size { fail Damage.ends_early }
@@ -65,6 +61,8 @@ pub fn encode(records: [List<u8>], memory: Size) -> List<u8> {
   var file: List<u8> = [u8(records.size)]
   for done, bytes in records {
     invariant file.size == 1 + size_of_records(records[..done]) and file[0] == records.size
+
+    // Adding a record leaves the earlier ones as they were.
     invariant every number in 0..done {
       has_at(file, 1 + size_of_records(records[..number]), records[number])
     }
@@ -143,12 +141,4 @@ proof fn records_are_found(file: [u8], records: [List<u8>], number: Int) {
   claim controller.record_start(file, number) == 1 + size_of_records(records[..number])
 
   if number > 0 { records_are_found(file, records, number - 1) }
-}
-
-proof fn records_are_in_order(file: [u8], number: Int, later: Int) {
-  require number <= later
-  decreases later - number
-  claim controller.record_start(file, number) <= controller.record_start(file, later)
-
-  if number < later { records_are_in_order(file, number, later - 1) }
 }

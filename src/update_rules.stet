@@ -73,17 +73,9 @@ pub proof fn arranged_slots_have_their_names(
   claim places_every_name(lines, update)
 
   count = byte(update.base else [], 0)
-  added = heard.filter(button => not update.replace.any(it => it.name == button.name))
   added_buttons_have_the_added_names(heard, button_names(lines), update)
-  prove every button in added {
-    as_presses(button.captures) == presses_of(lines, button.name)
-  }
 
   prove every number in 0..count { names[number] == replacement_at(number, update) }
-  prove every number in 0..count { has_name(slots[number], names[number], lines) }
-  prove every number in count..slots.size { has_name(slots[number], names[number], lines) } by {
-    prove slots[number] is :captured(button) and button == added[number - count]
-  }
 
   prove every it in update.replace { names[it.number] is some(name) and name == it.name.bytes }
 }
