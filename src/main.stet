@@ -145,6 +145,7 @@ fn undo_save(out: Path, file: [u8], earlier: Snapshot) {
 
   claim before Snapshot.remove_if_unchanged(_, path) { path == out and earlier.bytes is none }
 
+  if not io.exists(out) { return }
   now = file_changes.snapshot(out)
   if now.bytes != file or now.bytes == earlier.bytes { return }
   bytes = earlier.bytes else return now.remove_if_unchanged(out)

@@ -524,3 +524,9 @@ test "if a failed save can't be undone, the message says so" with scenarios {
     )
   })
 }
+
+test "an --out that can't exist has nothing to undo" with scenarios {
+  with_base("", () => {
+    expect_refusal("in --base old -o old/new", 3, `"old/new": it isn't a folder`)
+  })
+}
