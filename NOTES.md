@@ -3,8 +3,8 @@
 ## Open questions
 - **Is a message enough where rule 6 can't be kept?** A disk can fail just after the new file has taken
   the old one's place. An update then puts back what was there, and if that fails too, it says that
-  `--out` may be the new file. Without `--base`, where nothing was to change, or if `--out` was empty,
-  the whole new file stays, and the run exits with 3.
+  `--out` may be the new file. A run without `--base`, or whose `--out` was an empty file, puts
+  nothing back: it exits with 3, and the whole new file stays.
 - **Should a kept button's last off count when it's compared with captures?** It doesn't. The old
   packer may have stored one in a button that doesn't repeat, and a capture's is always dropped. So
   such a button still gets the warning that it's probably stored twice.

@@ -33,13 +33,60 @@ report says `Warning: NAME shares lengths to save room.`
 
 The report goes to standard output, or to standard error if `--out` is standard output.
 
-It exits with 1 if the captures are malformed or can't be packed, 2 for a wrong option or a file that
-can't be read, and 3 if the button file or the report can't be written.
+It exits with 1 if the captures are malformed or can't be packed, 2 for a wrong option, a file that
+can't be read or a damaged `--base`, and 3 if the button file or the report can't be written.
 
 The old packer and expander are in legacy/, and legacy/ircode.h describes the file. They run in a
 sandbox.
 
+## Changing a file that you already have
+- `--base OLD` starts from the button file OLD, from either packer. `--out` may be OLD.
+- `--replace N=NAME` puts the captured button NAME at OLD's number N.
+- `--clear N` makes that button a blank, which is one 1 us flash in nine bytes, until it's replaced.
+
+The last two may be repeated. Other captured buttons follow OLD's last, and OLD's other buttons keep
+their numbers and their bytes.
+
+First find the numbers. With no captures, this lists the file from above and leaves its bytes alone.
+The file has no names, so keep your own note of which is which.
+
+    $ out/irpack /dev/null --base /tmp/buttons.bin --out /tmp/buttons.bin
+    #  button  accepted  opening  repeat  lengths  new bytes  new error  old bytes  old error
+    0  (kept)         -       68       4        7         62          -          -          -
+    1  (kept)         -       67       0        4         51          -          -          -
+    2  (kept)         -        0      26        4         30          -          -          -
+
+    Wrote 3 buttons in 144 of 1024 bytes.
+
+Then capture just the buttons that are new. examples/update.txt has three presses each of `lamp` and
+`new mute`. This replaces the old mute, clears the TV's button and adds the lamp:
+
+    $ out/irpack examples/update.txt --base /tmp/buttons.bin --out /tmp/buttons.bin \
+        --replace '1=new mute' --clear 2
+    #  button    accepted  opening  repeat  lengths  new bytes  new error  old bytes  old error
+    0  (kept)           -       68       4        7         62          -          -          -
+    1  new mute    3 of 3        3       0        2         13       3.5%         13       3.5%
+    2  (blank)          -        1       0        1          9          -          -          -
+    3  lamp        3 of 3        3       0        2         13       3.5%         13       3.5%
+
+    Wrote 4 buttons in 98 of 1024 bytes. The old packer needs 27 bytes for 2.
+
+/tmp/buttons.bin is now ready for the controller, and the lamp is its number 3.
+
+The memory and the limit of 255 buttons apply to the whole new file, and only captured buttons share
+lengths to fit. The old packer's figures cover only those too. If a kept button already replays a
+captured one, the report says `Warning: NAME can't be told from button N at this tolerance.`
+
+OLD is refused as damaged if it has no bytes, ends before its last record does or goes on afterwards.
+So it is if a button that would be kept is unplayable: the old expander refuses it, it sends a pulse
+of 0 us, or on and off don't alternate while it's held. You can still replace or clear that button.
+
+If something else changes `--out` during an update, the update writes nothing and exits with 3, and
+you can run it again.
+
 ## Limits
+- If the disk fails at the last step of a save, the run exits with 3, but `--out` may be the whole new
+  file. An update puts the earlier button file back, or says that it couldn't.
 - Lengths in one band can merge, with no warning, such as 1,000 and 1,100 us.
 - Cut-off captures count as taps where whole ones are no majority. If the opening is only a lead-in, a
   tap then sends only that.
@@ -56,29 +103,34 @@ and 1,000 took 2 s, but 3,000 hadn't ended after 40 s. The search for a repeat i
 of equal pulses: a capture of 65,535 took 6 s, and one of 200,000 took 50 s.
 
 ## What's proved
-These are proved of the bytes that are saved to `--out`, against the text that was read from CAPTURES.
+These are proved of the bytes that are saved to `--out`, against what was read from CAPTURES and OLD.
 The proofs read each file by a description of its own (src/controller.stet and src/captures_file.stet),
-and the rules are in src/promises.stet and src/distinct.stet.
-- The file has a button for each name, numbered in the order that they're first named, and no others.
+and the rules are in src/promises.stet, src/distinct.stet and src/update_rules.stet.
+- The file has OLD's numbers, if there's a `--base`, with each NAME of `--replace` at its N. Then it has
+  a button for each other name, in the order that they're first named, and no others.
+- Each button of OLD that isn't replaced or cleared has its old number and exactly its old bytes, and
+  each that's cleared is a blank.
 - Each line with a button's name is either accepted or listed as a stray, and no other line is. The
   accepted ones are just those that one press of the saved button replays, with every pulse within
   the tolerance.
-- A replay begins with on, and on and off strictly alternate, however long the button is held.
-- A button's opening and repeating part are whole frames of an accepted capture, which has that part
-  twice, and the opening may have taken in up to two rounds. Each accepted capture follows the repeat
-  to its own end. A button that doesn't repeat has as many pulses as each of its accepted captures.
-- A tap ends with a round of the repeating part, to within twice the tolerance, unless that part is
+- A replay begins with on, and on and off strictly alternate, however long the button is held. That
+  goes for every button, whatever bytes OLD had.
+- A captured button's opening and repeating part are whole frames of an accepted capture, which has
+  that part twice, and the opening may have taken in up to two rounds. Each accepted capture follows
+  the repeat to its own end. If it doesn't repeat, it has as many pulses as each accepted capture.
+- Its tap ends with a round of the repeating part, to within twice the tolerance, unless that part is
   at most two flashes, or no more than half of the button's captures are accepted and reach the end
   of its first round.
-- Two buttons that are held are replayed differently if accepted captures of them differ:
+- Two captured buttons that are held are replayed differently if accepted captures of them differ:
   - at some pulse, by more than twice the tolerance, as a share of the two pulses' average;
   - in their number of pulses, if either button doesn't repeat;
   - by that much between any rounds of a repeating part, so also after the shorter capture has ended.
 - The file is never larger than the memory.
 
-It's also proved that nothing is saved if the captures can't be read or packed, and that otherwise the
-run either saves the file or fails. And the step that fits the buttons into the memory only leaves
-them too large if sharing lengths would shrink none of them.
+It's also proved that nothing is saved if the run is refused, and that otherwise the run either saves
+the file or fails. The step that fits the buttons into the memory only leaves them too large if
+sharing lengths would shrink no captured one. And the steps that read OLD accept a file just if it
+ends with its last record, and a record just if it's playable.
 
 The proofs stop there. They don't say that good captures are ever packed, that a repeat is found
 where there is one, or what the report prints. Buttons that differ only in how many times they repeat
@@ -86,8 +138,8 @@ can get the same code, and two that differ only in their repeating parts can hav
 
 ## What's checked on every run
 - More than half of a button's captures are accepted.
-- Before the file is saved, the real C expander replays each button, alternating and within the
-  tolerance.
+- Before the file is saved, the real C expander replays each button with on and off in turn, and each
+  captured one within the tolerance.
 
 ## What's only tested
 - That the group of captures which NOTES.md describes is found, and a button is only refused for want
@@ -103,10 +155,13 @@ can get the same code, and two that differ only in their repeating parts can hav
 - That a majority of whole captures is found, and accepted, when others were cut off.
 - Which lines are refused as malformed, including joined lines and names that look the same, and the
   exit codes.
-- The report, including that it names every stray and why, warns of buttons that look alike, and
-  stays out of the button file.
+- The report, including that it names every stray and why, warns of buttons that look alike or are
+  stored twice, and stays out of the button file.
+- Which uses of `--replace` and `--clear` are refused, and that every other update goes through.
 - The C code, and that it reads the file as src/controller.stet says.
 - That a failure or a power cut during the save leaves the old file or the new one.
+- That an update whose save fails leaves the files as they were, and that of two updates at once,
+  neither undoes the other.
 
 The tests' captures are made up, mostly from the NEC, Sony, JVC and Dish Network timings, and none came
 from a real receiver.
