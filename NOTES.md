@@ -1,15 +1,13 @@
 # Notes
 
 ## Open questions
-- **Is a message enough where rule 6 can't be kept?** A disk can fail just after the new file has taken
-  the old one's place. An update then puts back what was there, and if that fails too, it says that
-  `--out` may be the new file. A run without `--base`, or whose `--out` was an empty file, puts
-  nothing back: it exits with 3, and the whole new file stays.
-- **Should a kept button's last off count when it's compared with captures?** It doesn't. The old
-  packer may have stored one in a button that doesn't repeat, and a capture's is always dropped. So
-  such a button still gets the warning that it's probably stored twice.
-- **Should a blank count as a kept button in that warning?** It doesn't, since it stands for no button.
-  Only a capture of a single 1 us flash could match it.
+- **What if the nearest multiple of `--tick` is outside the tolerance?** Rule 1 outranks the ticket,
+  so the multiple on the length's other side is stored. If that's outside it too, the button is
+  refused, with exit code 1. No accepted capture is given up, and no length is split in two, to make
+  a multiple fit. At a step of 200 and 20%, 290 us is refused, since neither 200 nor 400 will do.
+- **Should a step that merges two bands have a warning of its own?** Rule 8 asks for a warning, and
+  the report keeps its form, so it's the one that says "shares lengths to save room". But it saves no
+  room: both lengths are still stored, and counted in the report.
 
 ## Rules that must always hold
 1. Every pulse that a button replays is within my tolerance of every capture that was accepted.
@@ -18,11 +16,18 @@
 3. Two buttons whose pulses differ by more than twice my tolerance never get the same code.
 4. The button file, with its kept buttons and blanks, is never larger than the controller's memory.
 5. More than half of my captures of a button agree with its code, and I'm told of each that doesn't.
-6. If the run is refused, or the save fails, `--base` and `--out` are as they were.
+6. If the run is refused, or the save fails, `--base` and `--out` are as they were. The one
+   exception is a disk that fails just after the new file has taken the old one's place. An update
+   then puts back what was there, and if that fails too, it says that `--out` may be the new file. A
+   run without `--base`, or whose `--out` was an empty file, puts nothing back: it exits with 3, and
+   the whole new file stays.
 7. If most of my captures show a button's command, a tap sends it.
 8. Lengths in different bands stay apart, unless I'm warned for that button.
 9. Keeping them apart never gets a file refused.
 10. Every button of `--base` that I didn't replace or clear keeps its number and its exact bytes.
+11. In a file that's written with `--tick`, every length of every captured button is a multiple of
+    the step.
+12. Without `--tick`, nothing is rounded: the file and the report are those of the lengths as learned.
 
 ## Other rules
 - The tolerance is a whole percentage. Two pulses differ "beyond twice the tolerance" if they differ
@@ -42,6 +47,8 @@
 - With `--base`, a run whose `--out` is changed meanwhile writes nothing, and exits with 3.
 - Rejected lines, each kind of warning and refused buttons are listed by their new numbers.
 - A kept button replays a capture if one press of it could give that capture, as for any other button.
+  Its last off doesn't count, if it has one and doesn't repeat, since a capture's is always dropped.
+- A blank stands for no button, so it's never named in the warning that a button is stored twice.
 - A line that begins with `#:`, after any spaces, is a capture, and is refused if it's malformed. Any
   other line that begins with `#` is a comment, so a button can't be called `#1`.
 - A name ends at its line's last colon, so it may be `16:9`. If two numbers follow an earlier colon,
@@ -94,6 +101,15 @@
   all of that.
 - If the largest group needs more than 16 lengths even when they're shared, the button is refused,
   and no smaller majority is tried.
+- With `--tick`, a button is learned as without it, and then each length becomes the nearest multiple
+  of the step that's within the tolerance of every accepted pulse that it replays. Halfway goes up. It's
+  never 0, or more than the format holds. Kept buttons, blanks and the old packer aren't rounded.
+- A button whose bands can't be rounded shares lengths, with that warning. One whose shared lengths
+  can't be rounded keeps its bands, even if the file won't fit. It's refused if neither can be.
+- A button also gets that warning if two of its bands are rounded to the same length.
+- Captures are accepted or rejected by the rounded lengths, so a stray that they replay is accepted.
+- If rounding puts the round in a tap more than twice the tolerance from the repeat, a round is added
+  to the opening, by the rule above. If it has taken in two already, its lengths can't be rounded.
 - Buttons that can't be told apart at the tolerance get a warning, and are still written.
 - The format holds 255 buttons, each with 16 lengths and 65,535 stored pulses of up to 16,777,215 us.
 - The old packer takes one capture, so it's given the longest accepted one, with the same tolerance.
