@@ -1,0 +1,59 @@
+import ./pulses { Tolerance, is_within, max_micros }
+import ./shapes { Shape }
+
+// Rounds a length that stands for these captured pulses.
+fn rounded(length: Micros, tick: Tick, pulses: [Micros], tolerance: Tolerance = 20) -> Micros? {
+  nearest_multiple(length, tick, pulses.map(pulse => Window(pulse, tolerance)))
+}
+
+test "a length goes to the nearest multiple, and up if it's halfway" {
+  expect rounded(590, 50, [590]) == 600 and rounded(310, 50, [310]) == 300
+  expect rounded(574, 50, [574]) == 550 and rounded(575, 50, [575]) == 600
+  expect rounded(577, 25, [577]) == 575 and rounded(588, 25, [588]) == 600
+  expect rounded(600, 50, [600], 0) == 600
+}
+
+test "a step of 1 changes nothing" (length: Micros, tolerance: Tolerance) {
+  expect rounded(length, 1, [length], tolerance) == length
+}
+
+test "a multiple that the format can't hold gives way to the one below" {
+  expect rounded(max_micros, 16, [max_micros]) == 16_777_200
+  expect rounded(max_micros, 16, [max_micros], 0) is none
+}
+
+test "a length never becomes 0" {
+  expect rounded(20, 50, [20], 99) is none
+  expect rounded(20, 50, [11, 29], 99) is none
+  expect rounded(24, 50, [26], 99) == 50
+}
+
+test "the tolerance outranks the nearest multiple" {
+  expect rounded(560, 100, [490, 600]) == 500
+  expect rounded(540, 100, [510, 630]) == 600
+  expect rounded(550, 100, [490, 630]) is none
+}
+
+test "it's the best of all the multiples that are within the tolerance" (
+  tick: Tick,
+  tolerance: Tolerance,
+  one: u8,
+  other: u8,
+) {
+  pulses: List<Micros> = [400 + Int(one), 400 + Int(other)]
+  window = Window(pulses[0], tolerance).shared_with(Window(pulses[1], tolerance)) else return
+  length = window.best()
+  allowed = List<Micros>
+    .filled_by(2000 / tick, at => (at + 1) * tick)
+    .filter(multiple => pulses.all(pulse => is_within(multiple, pulse, tolerance)))
+  expect rounded(length, tick, pulses, tolerance)
+    == allowed.min_by(multiple => ((multiple - length).abs(), -multiple))
+}
+
+test "each of a code's lengths answers only to its own pulses" {
+  shape = Shape { opening: 3, repeat: 0 }
+  code = Code { shape, lengths: [560, 1690], references: [0, 1, 0] }
+  windows = [Window(600, 20), Window(1690, 20), Window(490, 20)]
+  expect round_lengths(code, windows, 100) == Code { ..code, lengths: [500, 1700] }
+  expect round_lengths(code, windows, 200) fails NoMultiple { length: 560, tick: 200 }
+}
