@@ -4,7 +4,8 @@ import ./codes { Code, Mismatch, max_pulses }
 import ./consensus { Consensus, find_consensus, find_consensus_in, windows_of }
 import ./grouping { group, group_by_band }
 import ./pulses { Capture, Tolerance }
-import ./shapes { Shape, shows_group_shape, shows_shape, shows_split }
+import ./shapes { Shape, find_shape, shows_group_shape, shows_shape, shows_split }
+import ./ticks { NoMultiple, Tick, round_lengths }
 
 pub data Stray { capture: Capture, mismatch: Mismatch }
 
@@ -41,7 +42,12 @@ pub type Button {
 // only says that no more than half agree.
 const max_counted_captures = 32
 
-pub type Refusal = no_majority(agreeing: Int) | too_many_lengths(Int) | too_many_pulses(Int)
+pub type Refusal =
+  | no_majority(agreeing: Int)
+  | too_many_lengths(Int)
+  | too_many_pulses(Int)
+  | no_multiple(NoMultiple)
+  | rounding_hides_command
 
 // The button gets as few lengths as the tolerance allows.
 pub fn learn(captures: [Capture], tolerance: Tolerance) -> Button {
@@ -78,13 +84,42 @@ pub fn Button.with_lengths_apart(self, captures: [Capture]) -> Button? {
     code = joined(try code_of_whole_captures(shape, captures, @tolerance)) catch _ { return none }
   }
 
-  button = judge(code, captures, @tolerance, capture => {
-    @strays.all(stray => stray.capture.line != capture.line or stray.mismatch is :too_short)
-  })
+  button = judge(code, captures, @tolerance, capture => @agreed_with(capture))
 
   // If a round has joined, or the new lengths replay one more capture, the averages have changed.
   is_settled = code.shape == shape and button.accepted.size == @accepted.size
   if is_settled { button } else { button.with_lengths_apart(captures) }
+}
+
+// The same button, with each length rounded to a multiple of the step.
+pub fn Button.rounded(self, captures: [Capture], tick: Tick) -> Button {
+  proved require @divides(captures)
+  claim if succeeds { result.tolerance == @tolerance and result.divides(captures) }
+
+  if @code.lengths.all(length => length % tick == 0) { return self }
+  windows = windows_of(@code.shape, @accepted, @tolerance)
+  code = round_lengths(@code, windows, tick) catch e { fail Refusal.no_multiple(e) }
+
+  // Rounding may have pulled the end of the opening apart from the round that it stood for.
+  if code.may_hide_command(@tolerance) and replays_whole_majority(code, captures, @tolerance) {
+    if not @may_take_in_a_round() { fail Refusal.rounding_hides_command }
+    return judge(joined(code), captures, @tolerance, capture => @agreed_with(capture))
+  }
+
+  judge(code, captures, @tolerance, capture => @agreed_with(capture))
+}
+
+// An opening is at most two rounds longer than that of some accepted capture.
+fn Button.may_take_in_a_round(self) -> Bool {
+  @accepted.any(capture => {
+    own = find_shape(capture.pulses, @tolerance)
+    own == @code.shape or own.with_longer_opening() == @code.shape
+  })
+}
+
+// Whether the capture was accepted, or only ended too soon.
+fn Button.agreed_with(self, capture: Capture) -> Bool {
+  @strays.all(stray => stray.capture.line != capture.line or stray.mismatch is :too_short)
 }
 
 // Accepts the captures that the code replays. One that agreed with an earlier code, but is too

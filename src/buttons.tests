@@ -310,3 +310,55 @@ test "a cut-off capture changes nothing for holds that only agree with a longer 
   expect button.code == code
   expect button.strays.map(stray => (stray.capture.line, stray.mismatch)) == [(3, :too_short)]
 }
+
+fn rounded_apart(presses: [List<Micros>], tick: Tick) -> Button {
+  (apart(presses) else panic("it has few bands")).rounded(numbered(presses), tick)
+}
+
+test "a rounded button keeps its accepted captures, and explains strays by what's stored" {
+  button = rounded_apart([[560, 1700, 560], [590, 1720, 590], [590, 900, 590]], 50)
+  expect button.code.lengths == [600, 1700] and button.accepted.size == 2
+  expect button.strays.map(stray => stray.mismatch) == [:differs(1, 900, 1700)]
+}
+
+test "no accepted capture is given up for the sake of a multiple" {
+  expect rounded_apart([[600], [600], [490]], 100).code.lengths == [500]
+  expect rounded_apart([[600], [600], [490]], 200) fails :no_multiple(NoMultiple {
+    length: 563,
+    ..,
+  })
+}
+
+test "a stray that only the rounded lengths replay is accepted" {
+  presses = [1000, 1000, 790].map(first => after_lead_in(flashes(first, 1300, 3)))
+  expect apart(presses)?.accepted.size == 2
+  button = rounded_apart(presses, 235)
+  expect button.accepted.size == 3 and button.code.pulse(2) == 940
+}
+
+fn frame_with(first: Micros, second: Micros) -> List<Micros> {
+  [first, 600, second, 600, 600, 30_000]
+}
+
+test "a round joins the opening if rounding makes the tap unlike the repeat" {
+  hold = press([9000, 4500] + frame_with(1000, 600), frame_with(1450, 600), 3)
+  tap = copy hold[..7]
+  expect rounded_apart([hold, hold, tap], 100).code.shape == Shape { opening: 8, repeat: 6 }
+
+  button = rounded_apart([hold, hold, tap], 300)
+  expect button.code.shape == Shape { opening: 14, repeat: 6 }
+  expect [2, 8, 14].map(at => button.code.pulse(at) else 0) == [900, 1500, 1500]
+  expect button.strays.map(stray => (stray.capture.line, stray.mismatch)) == [(3, :too_short)]
+
+  // As without a step, that takes a majority that has the round.
+  expect rounded_apart([hold, tap, tap], 300).code.shape == Shape { opening: 8, repeat: 6 }
+}
+
+test "rounding doesn't add a third round to an opening" {
+  presses = [
+    press(frame_with(4000, 1000) + frame_with(5800, 1000), frame_with(5800, 1450), 3),
+    press(frame_with(3000, 1000) + frame_with(4450, 1000), frame_with(4450, 1450), 1),
+  ]
+  expect apart(presses)?.code.shape == Shape { opening: 12, repeat: 6 }
+  expect rounded_apart(presses, 300) fails :rounding_hides_command
+}

@@ -9,6 +9,7 @@ import ./kept { Kept }
 import ./numbering { BadUpdate, Slot }
 import ./packing { NamedButton, Packing, Problem, Refused }
 import ./pulses { Tolerance }
+import ./ticks { NoMultiple }
 
 const headings: List<Text> = [
   "#", "button", "accepted", "opening", "repeat", "lengths", "new bytes", "new error", "old bytes",
@@ -159,5 +160,9 @@ fn advice(refused: Refused) -> Text {
     :too_many_lengths(count) =>
       "it needs {count} lengths, and a button holds {max_lengths}; raise --tolerance"
     :too_many_pulses(count) => "it needs {count} pulses, and a button holds {max_pulses}"
+    :no_multiple(NoMultiple { length, tick }) =>
+      "no multiple of {tick} us is near enough to its pulses of about {length} us; "
+        + "lower --tick, or raise --tolerance"
+    :rounding_hides_command => "rounding would make its tap unlike its repeat; lower --tick"
   }
 }
