@@ -2,7 +2,7 @@
 // captures are accepted is decided here, by comparing each one with that code.
 import ./codes { Code, Mismatch, max_pulses }
 import ./consensus { Consensus, find_consensus, find_consensus_in, windows_of }
-import ./grouping { group, group_by_band }
+import ./grouping { group, group_by_band, mixes_bands }
 import ./pulses { Capture, Tolerance }
 import ./shapes { Shape, find_shape, shows_group_shape, shows_shape, shows_split }
 import ./ticks { NoMultiple, Tick, round_lengths }
@@ -107,6 +107,11 @@ pub fn Button.rounded(self, captures: [Capture], tick: Tick) -> Button {
   }
 
   judge(code, captures, @tolerance, capture => @agreed_with(capture))
+}
+
+pub fn Button.mixes_bands(self) -> Bool {
+  windows = windows_of(@code.shape, @accepted, @tolerance)
+  mixes_bands(windows, place => @code.lengths[@code.references[place]])
 }
 
 // An opening is at most two rounds longer than that of some accepted capture.

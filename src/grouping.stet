@@ -82,6 +82,16 @@ fn nearest_free(length: Micros, windows: [Window], taken: [Micros]) -> Micros? {
   none
 }
 
+// Whether two windows in different bands are given the same length.
+pub fn mixes_bands(windows: [Window], length_at: fn(Size) -> Micros) -> Bool {
+  var owners = Map<Micros, Size>()
+  for place, band in bands_of(windows) {
+    if owners.get_or_insert(length_at(place), band) != band { return true }
+  }
+
+  false
+}
+
 // Returns each window's band. They're numbered from the shortest average up.
 fn bands_of(windows: [Window]) -> List<Size> {
   claim result.size == windows.size

@@ -21,7 +21,7 @@ claim before save(_, bytes, _) {
 // It's the one that was packed for the tolerance and the memory on the command line, and it fits.
 claim before save(_, bytes, _) {
   any cli.read<Options>(_, _, _, _, _) returned options {
-    bytes.size <= options.memory and any pack(_, tolerance, _, _) returned packing {
+    bytes.size <= options.memory and any pack(_, tolerance, _, _, _) returned packing {
       packing.file == bytes and tolerance == options.tolerance
     }
   }
@@ -31,7 +31,7 @@ claim before save(_, bytes, _) {
 claim before save(to, bytes, _) {
   any cli.read<Options>(_, _, _, _, _) returned options {
     to == options.out.path() and any io.read_text(from, _) returned text {
-      from == options.captures.path() and any pack(_, _, _, update) returned _ {
+      from == options.captures.path() and any pack(_, _, _, update, _) returned _ {
         names = names_by_number(text.lines(), update)
         is_packed_from(bytes, names, text.lines(), options.tolerance)
           and keeps_buttons_apart(bytes, names, text.lines(), options.tolerance)
@@ -44,7 +44,7 @@ claim before save(to, bytes, _) {
 }
 
 // The update in that rule is the one on the command line, with the bytes that were read from OLD.
-claim before pack(_, _, _, update) {
+claim before pack(_, _, _, update, _) {
   any cli.read<Options>(_, _, _, _, _) returned options {
     if options.base is some(base) {
       update.replace == options.replace

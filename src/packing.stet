@@ -10,7 +10,8 @@ import ./promises {
   alternates, goes_on_if_it_repeats, is_packed_from, is_true_account, keeps_promises,
   names_by_number, stored_button_keeps_promises,
 }
-import ./pulses { Tolerance }
+import ./pulses { Capture, Tolerance }
+import ./ticks { Tick }
 import ./update_rules {
   arranged_slots_have_their_names, copied_record_is_the_same, every_button_alternates,
   has_same_record, keeps_the_rest, kept_button_alternates, places_every_name,
@@ -36,10 +37,17 @@ pub type Problem =
   | refused(List<Refused>)
   | no_room(NoRoom)
 
-// A button with as few lengths as possible, and with its bands apart if it can have that.
-data Learned { name: Text, shared: Button, apart: Button? }
+// A button with as few lengths as possible, and with a length for each band if it can have that.
+// Rounding may still have made two of those equal.
+data Learned { name: Text, shared: Button, apart: Button?, are_bands_merged: Bool = false }
 
-pub fn pack(text: Str, tolerance: Tolerance, memory: Size, update: Update = Update {}) -> Packing {
+pub fn pack(
+  text: Str,
+  tolerance: Tolerance,
+  memory: Size,
+  update: Update = Update {},
+  tick: Tick = 1,
+) -> Packing {
   spec names = names_by_number(text.lines(), update)
   claim if succeeds { result.file.size <= memory }
   claim if succeeds { is_packed_from(result.file, names, text.lines(), tolerance) }
@@ -58,7 +66,7 @@ pub fn pack(text: Str, tolerance: Tolerance, memory: Size, update: Update = Upda
   spec parsed = heard
   arranged = arrange(heard, update) catch e { fail Problem.bad_update(e) }
   proof arranged_slots_have_their_names(arranged, parsed, text.lines(), update)
-  slots = fit(learn_all(arranged, tolerance), memory)
+  slots = fit(learn_all(arranged, tolerance, tick), memory)
   records = slots.map(slot => record_in(slot))
   file = encode(records, memory) catch e { fail Problem.no_room(e) }
   prove every number, slot in slots {
@@ -100,7 +108,11 @@ pub fn pack(text: Str, tolerance: Tolerance, memory: Size, update: Update = Upda
 }
 
 // Leaving a button out would renumber the later ones, so one refusal stops the whole file.
-fn learn_all(heard: [Slot<ButtonCaptures>], tolerance: Tolerance) -> List<Slot<Learned>> {
+fn learn_all(
+  heard: [Slot<ButtonCaptures>],
+  tolerance: Tolerance,
+  tick: Tick,
+) -> List<Slot<Learned>> {
   claim if succeeds {
     result.size == heard.size
       and every number, slot in result { is_learned_from(slot, heard[number], tolerance) }
@@ -116,22 +128,34 @@ fn learn_all(heard: [Slot<ButtonCaptures>], tolerance: Tolerance) -> List<Slot<L
     match slot {
       :kept(kept) => learned.push(:kept(kept))
       :captured(ButtonCaptures { name, captures }) => {
-        shared = learn(captures, tolerance) catch refusal {
+        button = learn_both_ways(name, captures, tolerance, tick) catch refusal {
           refused.push(Refused { name, capture_count: captures.size, refusal })
           continue
         }
 
-        learned.push(:captured(Learned {
-          name,
-          shared,
-          apart: shared.with_lengths_apart(captures),
-        }))
+        learned.push(:captured(button))
       }
     }
   }
 
   if not refused.is_empty() { fail Problem.refused(refused) }
   learned
+}
+
+// If only one of the two ways can be rounded, the button has just that one.
+fn learn_both_ways(name: Str, captures: [Capture], tolerance: Tolerance, tick: Tick) -> Learned {
+  exact = learn(captures, tolerance)
+  exact_apart = exact.with_lengths_apart(captures)
+    else return Learned { name, shared: exact.rounded(captures, tick), apart: none }
+
+  apart = exact_apart.rounded(captures, tick) catch refusal {
+    shared = exact.rounded(captures, tick) catch _ { fail refusal }
+    return Learned { name, shared, apart: none }
+  }
+
+  shared = exact.rounded(captures, tick) catch _ { apart }
+  are_bands_merged = apart.code != exact_apart.code and apart.mixes_bands()
+  Learned { name, shared, apart, are_bands_merged }
 }
 
 spec fn is_learned_from(slot: Slot<Learned>, heard: Slot<ButtonCaptures>, tolerance: Int) -> Bool {
@@ -178,8 +202,10 @@ fn fit(learned: [Slot<Learned>], memory: Size) -> List<Slot<NamedButton>> {
 fn first_choice(slot: Slot<Learned>) -> Slot<NamedButton> {
   match slot {
     :kept(kept) => :kept(kept)
-    :captured(Learned { name, shared, apart }) =>
-      :captured(NamedButton { name, button: apart else shared, shares_lengths: apart is none })
+    :captured(Learned { name, shared, apart, are_bands_merged }) => {
+      shares_lengths = apart is none or are_bands_merged
+      :captured(NamedButton { name, button: apart else shared, shares_lengths })
+    }
   }
 }
 
@@ -205,7 +231,11 @@ spec fn is_chosen_from(slot: Slot<NamedButton>, learned: Slot<Learned>) -> Bool 
     :kept(kept) => slot is :kept(same) and same == kept
     :captured(it) => slot is :captured(named)
       and named.name == it.name
-      and if named.shares_lengths { named.button == it.shared } else { it.apart == named.button }
+      and if named.shares_lengths {
+        named.button == it.shared or (it.are_bands_merged and it.apart == named.button)
+      } else {
+        it.apart == named.button and not it.are_bands_merged
+      }
   }
 }
 

@@ -1,9 +1,10 @@
 // These tests replay the packed file through the real C expander.
 import random
 import ./codes { Mismatch }
+import ./comparison { compare }
 import ./legacy { Legacy }
 import ./numbering { Replacement }
-import ./pulses { Micros }
+import ./pulses { Micros, is_within }
 import ./records { any_record, blank, file_of, is_played_in_turn }
 import ./remotes {
   at_speed, captures_text, dish, nec, noisy, numbered, pioneer, press, share_a_length, sony,
@@ -231,4 +232,74 @@ test "an update gives the base's records, with just the changes that were asked 
   expected = file_of(records + names.map(name => record_alone(name)))
   expect pack(text, 20, expected.size, update).file == expected
   expect pack(text, 20, expected.size - 1, update) fails :no_room(_)
+}
+
+// The lengths and the warning of a file's only button.
+fn rounded(pulses: Str, tick: Tick, memory: Size = 1024) -> (List<Micros>, Bool) {
+  named = pack("a: {pulses}", 20, memory, tick: tick).captured()[0]
+  (named.button.code.lengths, named.shares_lengths)
+}
+
+test "bands that are rounded to one length get a warning" {
+  expect rounded("560 640 560", 50) == ([550, 650], false)
+  expect rounded("560 640 560", 100) == ([600, 600], true)
+  expect rounded("560 640 560", 100, memory: 13) == ([600], true)
+}
+
+test "a button that can't be rounded with shared lengths keeps its bands" {
+  expect rounded("444 611 444", 1, memory: 13) == ([500], true)
+  expect rounded("444 611 444", 200) == ([400, 600], false)
+  expect rounded("444 611 444", 200, memory: 13) fails :no_room(:too_many_bytes(14))
+}
+
+test "a button whose bands can't be rounded shares lengths, and isn't refused" {
+  // The middle five are one band, whose length has to be from 1,160 to 1,200 us.
+  pulses = "850 1000 1100 1200 1320 1450 1800"
+  expect rounded(pulses, 1) == ([850, 1200, 1800], false)
+  expect rounded(pulses, 250) == ([1000, 1500], true)
+}
+
+// Tries every multiple of the step, on the pulses that each of the button's lengths replays.
+fn best_multiples(button: Button, tick: Tick) -> List<Micros>? {
+  var best = List<Micros>()
+  for length in button.code.lengths {
+    var pulses = List<Micros>()
+    for capture in button.accepted {
+      for at, pulse in capture.pulses {
+        if button.code.pulse(at) == length { pulses.push(pulse) }
+      }
+    }
+
+    allowed = List<Micros>
+      .filled_by(2 * length / tick + 2, at => (at + 1) * tick)
+      .filter(multiple => pulses.all(pulse => is_within(multiple, pulse, button.tolerance)))
+    best.push(try allowed.min_by(multiple => ((multiple - length).abs(), -multiple)))
+  }
+
+  best
+}
+
+test "each length is the best multiple for the one that it has without a step" (seed: u64) {
+  var rng = random.new(seed)
+  for tolerance in [5, 10, 20, 30, 60] {
+    presses = crowded_presses(edit rng)
+    text = captures_text("a", presses)
+    tick = 10 + rng.below(8 * tolerance)
+    plain = (pack(text, tolerance, 1024) catch :refused(_) { continue }).captured()[0]
+    own = best_multiples(plain.button, tick)
+    lengths = own else best_multiples(learn(numbered(presses), tolerance), tick)
+    if lengths is none {
+      expect pack(text, tolerance, 1024, tick: tick) fails :refused(_)
+      continue
+    }
+
+    packing = pack(text, tolerance, 1024, tick: tick)
+    named = packing.captured()[0]
+    expect lengths == named.button.code.lengths
+    expect compare(packing).rows[0].new.is_faithful(tolerance)
+
+    sent = bands_in(packing).map(band => Set.of(band.map(it => it.sent)))
+    are_merged = any at, band in sent { sent[..at].any(earlier => earlier.has_any(band)) }
+    expect named.shares_lengths == (plain.shares_lengths or own is none or are_merged)
+  }
 }
