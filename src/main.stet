@@ -1,4 +1,4 @@
-// irpack CAPTURES --out FILE [--tolerance PERCENT] [--memory BYTES]
+// irpack CAPTURES --out FILE [--tolerance PERCENT] [--memory BYTES] [--tick US]
 //   [--base OLD [--replace N=NAME]... [--clear N]...]
 import cli
 import file_changes { Snapshot }
@@ -11,6 +11,7 @@ import ./packing { Problem, pack }
 import ./promises { is_packed_from, names_by_number }
 import ./pulses { Tolerance }
 import ./report
+import ./ticks { Tick }
 import ./update_rules { every_button_alternates, keeps_the_rest, places_every_name }
 
 // Only a file that the old expander has replayed is saved.
@@ -74,6 +75,7 @@ data Options {
   out: cli.File,               // the button file to write
   tolerance: Tolerance = 20,   // how far a replayed pulse may be from a captured one
   memory: Size = 1024,         // the size of the controller's memory
+  tick: Tick = 1,              // round the lengths to this step of the controller's timer
   base: cli.File?,             // a button file to start from, whose buttons keep their numbers
   replace: List<Replacement>,  // put the captured button NAME at OLD's number N
   clear: List<Int>,            // make OLD's number N a blank
@@ -86,6 +88,7 @@ Options is cli.Cli {
   out as "-o --out FILE",
   tolerance as "-t --tolerance PERCENT",
   memory as "-m --memory BYTES",
+  tick as "--tick US",
   base as "--base OLD",
   replace as "--replace N=NAME",
   clear as "--clear N"
@@ -160,7 +163,7 @@ fn run(options: Options) {
   text = read_captures(options)
   expected = expected_at_out(options) catch e { fail Failure.bad_input(["can't read {e}"]) }
   update = read_update(options)
-  packing = pack(text, options.tolerance, options.memory, update) catch problem {
+  packing = pack(text, options.tolerance, options.memory, update, options.tick) catch problem {
     messages = report.explain(problem, options.memory)
     if problem is :bad_update(_) { fail Failure.bad_input(messages) }
     fail Failure.not_packed(messages)
