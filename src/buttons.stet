@@ -5,7 +5,7 @@ import ./consensus { Consensus, find_consensus, find_consensus_in, windows_of }
 import ./grouping { group, group_by_band, mixes_bands }
 import ./pulses { Capture, Tolerance }
 import ./shapes { Shape, find_shape, shows_group_shape, shows_shape, shows_split }
-import ./ticks { NoMultiple, Tick, round_lengths }
+import ./ticks { NoMultiple, Tick, is_rounded, round_lengths }
 
 pub data Stray { capture: Capture, mismatch: Mismatch }
 
@@ -95,14 +95,19 @@ pub fn Button.with_lengths_apart(self, captures: [Capture]) -> Button? {
 pub fn Button.rounded(self, captures: [Capture], tick: Tick) -> Button {
   proved require @divides(captures)
   claim if succeeds { result.tolerance == @tolerance and result.divides(captures) }
+  claim if succeeds { is_rounded(result.code, tick) }
+  claim if tick == 1 { succeeds and result == self }
 
   if @code.lengths.all(length => length % tick == 0) { return self }
   windows = windows_of(@code.shape, @accepted, @tolerance)
   code = round_lengths(@code, windows, tick) catch e { fail Refusal.no_multiple(e) }
+  prove every capture in @accepted { code.replays(capture, @tolerance) }
+  prove is_shaped_from(code, captures, @tolerance)
 
   // Rounding may have pulled the end of the opening apart from the round that it stood for.
   if code.may_hide_command(@tolerance) and replays_whole_majority(code, captures, @tolerance) {
     if not @may_take_in_a_round() { fail Refusal.rounding_hides_command }
+    prove is_split_from(code, captures, @tolerance)
     return judge(joined(code), captures, @tolerance, capture => @agreed_with(capture))
   }
 
@@ -116,6 +121,12 @@ pub fn Button.mixes_bands(self) -> Bool {
 
 // An opening is at most two rounds longer than that of some accepted capture.
 fn Button.may_take_in_a_round(self) -> Bool {
+  claim if result {
+    any capture in @accepted {
+      shows_group_shape(capture.pulses, @code.shape.opening, @code.shape.repeat)
+    }
+  }
+
   @accepted.any(capture => {
     own = find_shape(capture.pulses, @tolerance)
     own == @code.shape or own.with_longer_opening() == @code.shape
@@ -140,7 +151,7 @@ fn judge(
     not replays_whole_majority(code, captures, tolerance)
   }
 
-  claim result.tolerance == tolerance and result.divides(captures)
+  claim result.code == old code and result.tolerance == tolerance and result.divides(captures)
   claim every capture in captures {
     result.accepted.has(capture) or any stray in result.strays { stray.capture == capture }
   }

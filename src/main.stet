@@ -8,7 +8,7 @@ import ./comparison { compare }
 import ./distinct { keeps_buttons_apart }
 import ./numbering { Replacement, Update }
 import ./packing { Problem, pack }
-import ./promises { is_packed_from, names_by_number }
+import ./promises { has_whole_steps, is_packed_from, names_by_number }
 import ./pulses { Tolerance }
 import ./report
 import ./ticks { Tick }
@@ -36,6 +36,7 @@ claim before save(to, bytes, _) {
         names = names_by_number(text.lines(), update)
         is_packed_from(bytes, names, text.lines(), options.tolerance)
           and keeps_buttons_apart(bytes, names, text.lines(), options.tolerance)
+          and has_whole_steps(bytes, names, options.tick)
           and places_every_name(text.lines(), update)
           and keeps_the_rest(bytes, update)
           and every_button_alternates(bytes)

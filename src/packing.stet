@@ -7,11 +7,11 @@ import ./controller { record_start }
 import ./distinct { different_buttons_get_different_codes, keeps_buttons_apart }
 import ./numbering { BadUpdate, Slot, Update, arrange }
 import ./promises {
-  alternates, goes_on_if_it_repeats, is_packed_from, is_true_account, keeps_promises,
-  names_by_number, stored_button_keeps_promises,
+  alternates, goes_on_if_it_repeats, has_whole_steps, is_in_steps, is_packed_from, is_true_account,
+  keeps_promises, names_by_number, stored_button_keeps_promises,
 }
 import ./pulses { Capture, Tolerance }
-import ./ticks { Tick }
+import ./ticks { Tick, is_rounded }
 import ./update_rules {
   arranged_slots_have_their_names, copied_record_is_the_same, every_button_alternates,
   has_same_record, keeps_the_rest, kept_button_alternates, places_every_name,
@@ -59,6 +59,7 @@ pub fn pack(
   claim if succeeds { places_every_name(text.lines(), update) }
   claim if succeeds { keeps_the_rest(result.file, update) }
   claim if succeeds { every_button_alternates(result.file) }
+  claim if succeeds { has_whole_steps(result.file, names, tick) }
 
   heard = parse(text) catch e { fail Problem.bad_line(e) }
   if heard.is_empty() and update.base is none { fail Problem.no_captures }
@@ -75,6 +76,7 @@ pub fn pack(
       presses = presses_of(text.lines(), named.name)
       keeps_promises(file, start, presses, tolerance)
         and is_true_account(named.button, file, start, presses, tolerance)
+        and is_in_steps(file, start, tick)
     }
   } by {
     if slot is :captured(named) and arranged[number] is :captured(presses) {
@@ -115,14 +117,14 @@ fn learn_all(
 ) -> List<Slot<Learned>> {
   claim if succeeds {
     result.size == heard.size
-      and every number, slot in result { is_learned_from(slot, heard[number], tolerance) }
+      and every number, slot in result { is_learned_from(slot, heard[number], tolerance, tick) }
   }
 
   var learned = List<Slot<Learned>>(), refused = List<Refused>()
   for done, slot in heard {
     invariant learned.size + refused.size == done
     invariant if refused.is_empty() {
-      every number, it in learned { is_learned_from(it, heard[number], tolerance) }
+      every number, it in learned { is_learned_from(it, heard[number], tolerance, tick) }
     }
 
     match slot {
@@ -144,6 +146,10 @@ fn learn_all(
 
 // If only one of the two ways can be rounded, the button has just that one.
 fn learn_both_ways(name: Str, captures: [Capture], tolerance: Tolerance, tick: Tick) -> Learned {
+  claim if succeeds {
+    result.name == name and result.is_made_for(captures, tolerance, tick)
+  }
+
   exact = learn(captures, tolerance)
   exact_apart = exact.with_lengths_apart(captures)
     else return Learned { name, shared: exact.rounded(captures, tick), apart: none }
@@ -158,17 +164,27 @@ fn learn_both_ways(name: Str, captures: [Capture], tolerance: Tolerance, tick: T
   Learned { name, shared, apart, are_bands_merged }
 }
 
-spec fn is_learned_from(slot: Slot<Learned>, heard: Slot<ButtonCaptures>, tolerance: Int) -> Bool {
+spec fn is_learned_from(
+  slot: Slot<Learned>,
+  heard: Slot<ButtonCaptures>,
+  tolerance: Int,
+  tick: Tick,
+) -> Bool {
   match heard {
     :kept(kept) => slot is :kept(same) and same == kept
     :captured(presses) => slot is :captured(it)
       and it.name == presses.name
-      and it.shared.tolerance == tolerance
-      and it.shared.divides(presses.captures)
-      and if it.apart is some(button) {
-        button.tolerance == tolerance and button.divides(presses.captures)
-      }
+      and it.is_made_for(presses.captures, tolerance, tick)
   }
+}
+
+spec fn Learned.is_made_for(self, captures: [Capture], tolerance: Int, tick: Tick) -> Bool {
+  @shared.tolerance == tolerance
+    and @shared.divides(captures)
+    and is_rounded(@shared.code, tick)
+    and if @apart is some(button) {
+      button.tolerance == tolerance and button.divides(captures) and is_rounded(button.code, tick)
+    }
 }
 
 // Keeps each captured button's bands apart, but gives that up, highest number first, while the file

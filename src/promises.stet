@@ -4,7 +4,7 @@ import ./buttons { Button }
 import ./captures { as_press, as_presses }
 import ./captures_file { Press, button_names, presses_of }
 import ./codes { Code }
-import ./controller { byte, opening, record_start, repeat, sends }
+import ./controller { byte, length, opening, record_start, repeat, sends }
 import ./numbering { Update }
 import ./pulses { Capture, Tolerance }
 import ./shapes { shows_shape }
@@ -113,6 +113,17 @@ pub spec fn is_packed_from(file: [u8], names: [List<u8>?], lines: [Str], toleran
     if entry is some(name) {
       keeps_promises(file, record_start(file, number), presses_of(lines, name), tolerance)
     }
+  }
+}
+
+pub spec fn is_in_steps(file: [u8], start: Int, tick: Int) -> Bool {
+  tick > 0 and every index in 0..byte(file, start) { length(file, start, index) % tick == 0 }
+}
+
+// Every length of every captured button is a multiple of the timer's step.
+pub spec fn has_whole_steps(file: [u8], names: [List<u8>?], tick: Int) -> Bool {
+  every number, entry in names {
+    if entry is not none { is_in_steps(file, record_start(file, number), tick) }
   }
 }
 
