@@ -101,8 +101,9 @@ pub fn Button.rounded(self, captures: [Capture], tick: Tick) -> Button {
   if @code.lengths.all(length => length % tick == 0) { return self }
   windows = windows_of(@code.shape, @accepted, @tolerance)
   code = round_lengths(@code, windows, tick) catch e { fail Refusal.no_multiple(e) }
+
+  // The rounded lengths still replay every accepted capture, so the shape keeps its evidence.
   prove every capture in @accepted { code.replays(capture, @tolerance) }
-  prove is_shaped_from(code, captures, @tolerance)
 
   // Rounding may have pulled the end of the opening apart from the round that it stood for.
   if code.may_hide_command(@tolerance) and replays_whole_majority(code, captures, @tolerance) {

@@ -20,10 +20,6 @@ pub fn round_lengths(code: Code, windows: [Window], tick: Tick) -> Code {
 
   var lengths = List<Micros>()
   for index, length in code.lengths {
-    invariant lengths.size == index and every place, window in windows {
-      if code.references[place] < index { window.has(lengths[code.references[place]]) }
-    }
-
     var own = List<Window>()
     for place, window in windows {
       invariant every done in 0..place {

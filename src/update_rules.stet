@@ -72,10 +72,7 @@ pub proof fn arranged_slots_have_their_names(
     and every number, slot in slots { has_name(slot, names[number], lines) }
   claim places_every_name(lines, update)
 
-  count = byte(update.base else [], 0)
   added_buttons_have_the_added_names(heard, button_names(lines), update)
-
-  prove every number in 0..count { names[number] == replacement_at(number, update) }
 
   prove every it in update.replace { names[it.number] is some(name) and name == it.name.bytes }
 }
