@@ -32,7 +32,23 @@ test "$(grep -c '^Rejected' report)" = 254
 grep -qE 'longest +1 of 1 +65535 +0 +2 +32779 ' report
 test -z "$(grep '^Warning' report)"
 
-# The same file fits a memory of just its size.
+# With a step, the same captures are accepted, and every length of every record is a multiple of it.
+"$PROGRAM" captures --out rounded --memory 65536 --tick 26 > report
+test "$(grep -cE '19 of 20 +68 +4 ' report)" = 254
+od -An -v -tu1 rounded | awk '
+  { for (field = 1; field <= NF; field++) byte[size++] = $field }
+  function two(at) { return 256 * byte[at] + byte[at + 1] }
+  END {
+    for (start = 1; start < size; start = at + int((two(start + 1) + two(start + 3) + 1) / 2)) {
+      records++
+      for (at = start + 5; at < start + 5 + 3 * byte[start]; at += 3) {
+        if ((65536 * byte[at] + two(at + 1)) % 26) exit 1
+      }
+    }
+    exit records != 255
+  }'
+
+# The first file fits a memory of just its size.
 size=$(($(wc -c < buttons)))
 "$PROGRAM" captures --out exact --memory "$size" > report
 cmp buttons exact

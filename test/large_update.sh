@@ -23,3 +23,12 @@ awk 'BEGIN { printf "long:"; for (at = 0; at < 65535; at++) printf " 510"; print
 "$PROGRAM" captures --base base --out base --clear 0 --replace 254=long --memory "$size" > report
 { printf '\377\001\000\001\000\000\000\000\001\000'; cat middle; tail -c +2 alone; } | cmp - base
 test "$(grep '^Warning' report)" = "Warning: long can't be told from button 1 at this tolerance."
+
+# A step rounds the captured button, here to 512 us, and none of the kept ones.
+"$PROGRAM" captures --base base --out base --replace 254=long --memory "$size" --tick 16 > report
+{
+  printf '\377\001\000\001\000\000\000\000\001\000'
+  cat middle
+  printf '\001\377\377\000\000\000\002\000'
+  head -c 32768 /dev/zero
+} | cmp - base
