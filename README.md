@@ -39,6 +39,26 @@ can't be read or a damaged `--base`, and 3 if the button file or the report can'
 The old packer and expander are in legacy/, and legacy/ircode.h describes the file. They run in a
 sandbox.
 
+## Rounding to your timer's step
+If the controller's timer counts in whole steps, give the step as `--tick US`, from 1 to 1,000. Each
+length of a captured button is then stored as the nearest multiple, and one that's halfway goes up. The
+file still gives microseconds. The default is 1, which changes nothing.
+
+    $ echo 'lamp: 590 310 1180' > /tmp/lamp.txt
+    $ out/irpack /tmp/lamp.txt --out /tmp/lamp.bin --tick 50
+    #  button  accepted  opening  repeat  lengths  new bytes  new error  old bytes  old error
+    0  lamp      1 of 1        3       0        3         16       3.3%         16       0.0%
+
+    Wrote 1 button in 17 of 1024 bytes. The old packer needs 17 bytes for 1.
+
+That stores 600, 300 and 1,200 us, and `new error` is theirs. The old packer's lengths aren't rounded,
+and nor are the kept buttons and blanks of a `--base`.
+
+The tolerance still holds. If the nearest multiple is too far from an accepted capture, or too long for
+the format, the one on the other side is stored. If neither will do, the button shares lengths, or if
+that doesn't help, the run exits with 1 and names the length. A button whose bands are rounded to the
+same length gets the warning that it shares lengths.
+
 ## Changing a file that you already have
 - `--base OLD` starts from the button file OLD, from either packer. `--out` may be OLD.
 - `--replace N=NAME` puts the captured button NAME at OLD's number N.
@@ -125,12 +145,15 @@ and the rules are in src/promises.stet, src/distinct.stet and src/update_rules.s
   - at some pulse, by more than twice the tolerance, as a share of the two pulses' average;
   - in their number of pulses, if either button doesn't repeat;
   - by that much between any rounds of a repeating part, so also after the shorter capture has ended.
+- Every length of every captured button is a multiple of `--tick`.
 - The file is never larger than the memory.
 
 It's also proved that nothing is saved if the run is refused, and that otherwise the run either saves
 the file or fails. The step that fits the buttons into the memory only leaves them too large if
-sharing lengths would shrink no captured one. And the steps that read OLD accept a file just if it
-ends with its last record, and a record just if it's playable.
+sharing lengths, where those can be rounded, would shrink no captured one. And the steps that read OLD
+accept a file just if it ends with its last record, and a record just if it's playable. The rounding
+of one length gives the nearest multiple that's in all of the ranges that it's given, and the higher
+of two that are as near. Rounding a button to a step of 1 leaves it as it was.
 
 The proofs stop there. They don't say that good captures are ever packed, that a repeat is found
 where there is one, or what the report prints. Buttons that differ only in how many times they repeat
@@ -152,6 +175,9 @@ can get the same code, and two that differ only in their repeating parts can hav
 - That bands share no length unless there's a warning, and each has as few as it can. That's compared
   with bands that are worked out from the accepted captures, and with every set of small lengths.
 - That buttons give up their bands last first, only until the file fits, and each with a warning.
+- That the lengths saved with `--tick` are the best multiples for those saved without it, that a button
+  is only refused for its lengths if some length has none, and that merged bands get a warning. That's
+  compared with trying every multiple.
 - That a majority of whole captures is found, and accepted, when others were cut off.
 - Which lines are refused as malformed, including joined lines and names that look the same, and the
   exit codes.
