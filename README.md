@@ -124,40 +124,50 @@ of equal pulses: a capture of 65,535 took 6 s, and one of 200,000 took 50 s.
 
 ## What's proved
 These are proved of the bytes that are saved to `--out`, against what was read from CAPTURES and OLD.
-The proofs read each file by a description of its own (src/controller.stet and src/captures_file.stet),
-and the rules are in src/promises.stet, src/distinct.stet and src/update_rules.stet.
+A capture's last pulse doesn't count if it's off. The proofs read each file by a description of its own
+(src/controller.stet and src/captures_file.stet), and the rules are in src/promises.stet,
+src/distinct.stet and src/update_rules.stet.
 - The file has OLD's numbers, if there's a `--base`, with each NAME of `--replace` at its N. Then it has
   a button for each other name, in the order that they're first named, and no others.
 - Each button of OLD that isn't replaced or cleared has its old number and exactly its old bytes, and
   each that's cleared is a blank.
-- Each line with a button's name is either accepted or listed as a stray, and no other line is. The
-  accepted ones are just those that one press of the saved button replays, with every pulse within
-  the tolerance.
+- Each capture is accepted if a tap or a hold of its saved button replays it, with every pulse within
+  the tolerance. Otherwise it's a stray.
 - A replay begins with on, and on and off strictly alternate, however long the button is held. That
   goes for every button, whatever bytes OLD had.
-- A captured button's opening and repeating part are whole frames of an accepted capture, which has
-  that part twice, and the opening may have taken in up to two rounds. Each accepted capture follows
-  the repeat to its own end. If it doesn't repeat, it has as many pulses as each accepted capture.
-- Its tap ends with a round of the repeating part, to within twice the tolerance, unless that part is
-  at most two flashes, or no more than half of the button's captures are accepted and reach the end
-  of its first round.
-- Two captured buttons that are held are replayed differently if accepted captures of them differ:
+- A captured button's opening and repeating part are whole frames of an accepted capture, where a frame
+  ends at an off of at least 6 ms. That capture has the repeating part twice, less the last off. The
+  opening may also hold up to two rounds of that part.
+- If a captured button doesn't repeat, it has as many pulses as each accepted capture.
+- If it does repeat, a tap ends with one round of the repeating part, to within twice the tolerance.
+  There are two exceptions: a part that's only one or two flashes, and one whose first round isn't all
+  there in a majority of the button's captures, counting only accepted ones.
+- Two buttons that are captured in the same run send different signals when they're held, if an
+  accepted capture of one differs from one of the other:
   - at some pulse, by more than twice the tolerance, as a share of the two pulses' average;
-  - in their number of pulses, if either button doesn't repeat;
-  - by that much between any rounds of a repeating part, so also after the shorter capture has ended.
+  - by that much between any rounds of a repeating part, so also after the shorter capture has ended;
+  - or in its number of pulses, if either button doesn't repeat.
 - Every length of every captured button is a multiple of `--tick`.
 - The file is never larger than the memory.
 
-It's also proved that nothing is saved if the run is refused, and that otherwise the run either saves
-the file or fails. The step that fits the buttons into the memory only leaves them too large if
-sharing lengths, where those can be rounded, would shrink no captured one. And the steps that read OLD
-accept a file just if it ends with its last record, and a record just if it's playable. The rounding
-of one length gives the nearest multiple that's in all of the ranges that it's given, and the higher
-of two that are as near. Rounding a button to a step of 1 leaves it as it was.
+It's also proved that a run that's refused saves nothing, and that one that succeeds has saved the file.
 
-The proofs stop there. They don't say that good captures are ever packed, that a repeat is found
-where there is one, or what the report prints. Buttons that differ only in how many times they repeat
-can get the same code, and two that differ only in their repeating parts can have the same tap.
+These are each proved of one step, and only tested from end to end:
+- OLD counts as whole just if it ends with its last record, and a button can be kept just if it's
+  playable.
+- A file is only left too large for the memory once every captured button is as small as its shared
+  lengths make it. That those are the fewest lengths is only tested.
+- A length is rounded to the nearest multiple that the tolerance allows, and halfway goes up. A step of
+  1 changes nothing.
+
+The proofs stop there. They don't say:
+- That good captures are ever packed, or what the report prints.
+- That the saved repeat is the part that the remote repeats. A repeat may be missed, or the end of a
+  command may be taken for one.
+- That a tap sends the whole command. It may take a hold to replay a capture of a tap, and two buttons
+  that differ only in their repeating parts can have the same tap.
+- That buttons get different codes if they differ only in how many times they repeat, or if one of them
+  is kept from OLD.
 
 ## What's checked on every run
 - More than half of a button's captures are accepted.
