@@ -74,3 +74,76 @@ README.md or NOTES.md allows each of these. I saw each, and each could hurt.
 - A base that's cut at every byte, doubled, linked or piped in from the program itself. An `--out` that's
   a link, a folder, a pipe, a full disk or the captures file. Thirty updates of one file at once, of
   which three were saved and the rest exited with 3, so none was lost.
+
+## 2027-01-07, a second review, at dd649ae
+One new bug. The code hasn't changed, so the two above are still open.
+
+### Bug
+**3. Two taps and a hold can give a tap that has no command, with no warning.** These have Dish Network's
+timings, with a command of two bits. One gap in the hold is 5,990 us and not 6,100, which is 2% of noise.
+Give them with no options.
+
+    a: 400 6100 400 1700 400 2800 400
+    a: 400 6100 400 1700 400 2800 400
+    a: 400 6100 400 1700 400 2800 400 5990 400 1700 400 2800 400 6100 400 1700 400 2800 400 6100 400 1700 400 2800 400
+
+- Right: a tap sends the lead-in and the command, as it does if that gap is 6,000 or 6,100. All three
+  captures show the whole command, and NOTES.md's rule 7 is "If most of my captures show a button's
+  command, a tap sends it." README.md's limit on cut-off captures doesn't apply, since none is cut off.
+- Seen: exit 0, `3 of 3`, opening 2, repeat 12, error 1.6%. Through legacy/expand.c, a tap sends only
+  `400 6082`. A second button that's captured in the same way gets the same tap, also with no warning.
+
+With whole 16-bit commands and taps of one frame, it hit 32 of 504 buttons at up to 2% of noise, and 80
+at 3%. With taps of two frames it hit 5 at 3%, and with taps of four frames, none.
+
+It also happens with no noise and no gap near 6 ms. Here a message is two frames, and the press begins
+with a longer header. Let H be `4800 600 600 600 1200`, A be `2400 600 600 600 1200` and B be
+`2400 600 1200 600 600`.
+
+    a: H 25000 B
+    a: H 25000 B
+    a: H 25000 B 25000 A 25000 B 25000 A 25000 B
+
+That gives `3 of 3` and 0.0%, and a tap sends H without B. Three taps or three holds both give a tap
+with B. Pioneer's two-frame buttons lose their second frame too, in 9 of 255 with a jitter of 7%.
+NOTES.md's rule that shorter captures "count as taps" allows all of this to the letter, but rule 7 doesn't.
+
+### More on bug 1
+It isn't only repeats of two flashes. Of its 79 commands, 7 get a repeat of three or four. Three captures
+of this line give opening 10 and repeat 6, and a tap that stops after the second 9200:
+
+    a: 200 3000 200 9200 200 3000 200 6000 200 9200 200 3000 200 6000 200 12300 200
+
+### For the owner to decide
+Nothing in SPEC.md, README.md or NOTES.md rules these out. I saw each, and each could hurt.
+- **A second `--base` silently replaces the first.** `/dev/null --base a --base b --out a` looks like a
+  merge, but exits with 0 and loses all of a's buttons. Forgetting `--base` loses them too.
+- **No Dish Network button repeats if the receiver's offs are 150 us short,** since its gap is then under
+  6 ms. README.md names only command 0. Of 504 buttons with three holds each, 309 were refused.
+- **Whatever follows one tap can become the repeat.** Two lines of `a: 9000 4500 560` and one of
+  `a: 9000 4500 560 40000 100 35000 110` give `3 of 3`, and a hold sends the stray flash for ever. If a
+  finger rolls onto another button whose whole frame repeats, a hold sends that button's command.
+- **A capture of the wrong button can be accepted, and averaged in.** With RC-MM's timings,
+  `a: 167 445 167` and `a: 167 612 167` give `2 of 2`, and store 529, which is neither's.
+- **A remote that sends a last frame on release never repeats,** as with Nokia's NRC17. One hold among
+  taps is rejected, and holds that differ in length are refused, with advice to add more.
+- **A whole tap is rejected beside two holds, if the repeating frame differs from the first,** as
+  DirecTV's does. It "ends too soon", and the stored tap sends two frames where the remote's sent one.
+- **An update can't add to a standard output that already has bytes.** `--base b --out /dev/stdout >> f`
+  exits with 3 and "the path or the operation is invalid". It works without `--base`.
+- **Under `ulimit -f 100`, the C sandbox fails,** and the run panics with 101, even for a tiny file.
+
+### What I tried
+- 3,000 buttons in each of 27 remotes' timings, against the signal that they were made from, with a
+  wrong button, a glitch, a double press, a late start, a full buffer or stray flashes among the captures.
+  Then two taps and a hold, with more noise. The timings are from memory, and no capture is a real one.
+- 300,000 random buttons of a few similar frames, with lengths and gaps at the edges of the rules. None
+  panicked, and the rejected lines and `new error` matched a separate reader of the file.
+- 30,000 more through a release, against the program from before `--tick`: the file, report and exit code
+  were the same. The old packer's columns matched a separate build of legacy/.
+- 1,500 updates in place, of which 513 were killed or interrupted. Each left the old file or the new.
+- Hard and dangling links, closed and appended streams, `-` as a file, repeated options, names with `,` or
+  `=`, captures that aren't UTF-8, and a release that's run through a link or without its C part.
+- Holds of a million pulses, and up to 250 noisy holds of one button, which each took under a second.
+  README.md's slow cases are as it says: 200,001 nearly all equal pulses took 17 s, and 3,000 captures
+  hadn't ended after 60 s. I don't expect a user to have either.
