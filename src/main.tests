@@ -679,3 +679,30 @@ test "each button that the step is too coarse for is named, and nothing is writt
     )
   })
 }
+
+test "a tap sends the command that every capture has, if the hold's round is longer"
+    with scenarios {
+  tap: List<Micros> = [400, 6100, 400, 1700, 400, 2800, 400]
+  var hold = press([400, 6100], tap[2..] + [6100], 4)
+  hold[7] = 5990
+  expect_report(captures_text("guide", [tap, tap, hold]), """
+    #  button  accepted  opening  repeat  lengths  new bytes  new error  old bytes          old error
+    0  guide     3 of 3        8      12        4         27       1.6%         27  wrong pulse count
+
+    Wrote 1 button in 28 of 1024 bytes. The old packer needs 28 bytes for 1.
+    """)
+}
+
+const frame_a: List<Micros> = [2400, 600, 600, 600, 1200, 25_000]
+const frame_b: List<Micros> = [2400, 600, 1200, 600, 600, 25_000]
+
+test "a tap sends a second frame that most captures have" with scenarios {
+  hold = press([4800] + frame_a[1..], frame_b + frame_a, 3)
+  expect_report(captures_text("input", [5, 11, 35].map(size => copy hold[..size])), """
+    #  button  accepted  opening  repeat  lengths  new bytes  new error  old bytes          old error
+    0  input     2 of 3       12      12        5         32       0.0%         38  wrong pulse count
+
+    Rejected line 1 (input): it ends too soon.
+    Wrote 1 button in 33 of 1024 bytes. The old packer needs 39 bytes for 1.
+    """)
+}
