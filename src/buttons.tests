@@ -1,6 +1,6 @@
 import random
 import ./pulses { Micros }
-import ./remotes { at_speed, dish, jvc_frame, nec, nec_frame, noisy, numbered, press, sony }
+import ./remotes { at_speed, dish, jvc_frame, nec, nec_frame, noisy, numbered, press, random_frame, sony }
 import ./shapes { Shape }
 
 test "noise averages out" {
@@ -93,16 +93,6 @@ test "a capture that's in the majority is never refused" (
   }
 
   expect button.strays.all(stray => stray.capture.line == 1)
-}
-
-// A frame of a made-up remote, which its header tells apart from other frames.
-fn random_frame(header: Micros, edit rng: random.Rng) -> List<Micros> {
-  var frame: List<Micros> = [header, 500]
-  for _ in 0..2 * rng.below(5) {
-    frame.push(if rng.below(2) == 0 { 500 } else { 1500 })
-  }
-
-  frame + [500, 30_000]
 }
 
 fn shuffled(take presses: List<List<Micros>>, edit rng: random.Rng) -> List<Capture> {

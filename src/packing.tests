@@ -7,7 +7,8 @@ import ./numbering { Replacement }
 import ./pulses { Micros, is_within }
 import ./records { any_record, blank, file_of, is_played_in_turn }
 import ./remotes {
-  at_speed, captures_text, dish, nec, noisy, numbered, pioneer, press, share_a_length, sony,
+  at_speed, captures_text, dish, nec, noisy, numbered, pioneer, press, random_frame, share_a_length,
+  sony,
 }
 
 fn held(text: Str, number: u8) -> List<i32> { Legacy.expand(pack(text, 20, 1024).file, number, 1) }
@@ -81,6 +82,36 @@ test "cut-off captures that side with one hold don't hide a majority of holds" {
   hold = dish(1, 3)
   slow_start: List<Micros> = [480, 7320, 480]
   expect tapped([at_speed(hold, 87), hold, hold, slow_start, slow_start]).size == dish(1, 1).size
+}
+
+test "a tap sends all that most captures have, up to the end of the first round" (seed: u64) {
+  var rng = random.new(seed), round = List<Micros>()
+  lead_in: List<Micros> = if rng.below(2) == 0 {
+    [500, 30_000]
+  } else {
+    random_frame(9000, edit rng)
+  }
+
+  for header in [2500, 4000, 6000][..1 + rng.below(3)] {
+    round.extend([header, 1500] + random_frame(1000, edit rng))
+  }
+
+  hold = press(lead_in, round, 3)
+  var presses: List<List<Micros>> = [hold]
+  for _ in 0..rng.below(7) {
+    presses.push(copy hold[..lead_in.size - 1 + 2 * rng.below(round.size * 3 / 4)])
+  }
+
+  rng.shuffle(edit presses)
+  most_have = presses.map(pulses => pulses.size).sorted()[(presses.size - 1) / 2]
+  tap = hold[..min(most_have, lead_in.size + round.size - 1)]
+  expect tapped(presses) == tap
+
+  // A hold is still the remote's own, and only captures that are shorter than the tap are rejected.
+  packing = pack(captures_text("a", presses), 10, 1024)
+  expect Legacy.expand(packing.file, 0, 3)[..hold.size].map(pulse => Int(pulse).abs()) == hold
+  expect packing.captured()[0].button.strays.map(stray => (stray.capture.pulses, stray.mismatch))
+    == presses.filter(pulses => pulses.size < tap.size).map(pulses => (pulses, Mismatch.too_short))
 }
 
 // The accepted pulses that one stored pulse replays, and the length that the expander sends for it.

@@ -54,8 +54,8 @@ pub spec fn are_far_apart(one: Int, other: Int, tolerance: Int) -> Bool {
 }
 
 // A tap leaves none of the command out. The repeating part can hold the command unless it's only
-// two flashes, so a tap ends with a round of it, unless no majority of the presses is accepted and
-// gets that far.
+// two flashes. So a tap ends with a round of it, or else no majority of the presses is accepted and
+// has even one pulse more than the tap.
 pub spec fn tap_sends_the_command(
   file: [u8],
   start: Int,
@@ -73,9 +73,8 @@ pub spec fn tap_sends_the_command(
       )
     })
 
-  whole =
-    accepted(file, start, presses, tolerance).count(press => press.pulses.size >= once + round - 1)
-  round <= 4 or ends_with_a_round or 2 * whole <= presses.size
+  longer = accepted(file, start, presses, tolerance).count(press => press.pulses.size > once)
+  round <= 4 or ends_with_a_round or 2 * longer <= presses.size
 }
 
 // The record replays most of the presses, and one of those is evidence for its opening and repeat.

@@ -50,6 +50,16 @@ pub fn pioneer(command: u8, rounds: Int) -> List<Micros> {
   press(nec_frame(155), nec_frame(command), rounds)
 }
 
+// A frame of a made-up remote, which its header tells apart from other frames.
+pub fn random_frame(header: Micros, edit rng: random.Rng) -> List<Micros> {
+  var frame: List<Micros> = [header, 500]
+  for _ in 0..2 * rng.below(5) {
+    frame.push(if rng.below(2) == 0 { 500 } else { 1500 })
+  }
+
+  frame + [500, 30_000]
+}
+
 // What a receiver hears, which stops at the last on.
 pub fn press(opening: [Micros], repeat: [Micros], rounds: Int) -> List<Micros> {
   var pulses = copy opening
