@@ -1,6 +1,10 @@
 # Notes
 
 ## Open questions
+- **Do strays count toward what "most of my captures show and agree on"?** They don't. Take a hold, a
+  hold that's rejected for a late glitch, and a capture of just the lead-in. Both holds show the
+  command, but a tap that sent it would leave only one capture accepted, against rule 5. So the tap is
+  the lead-in, and the report names the stray. The other choice is to refuse the button.
 - **What if the nearest multiple of `--tick` is outside the tolerance?** Rule 1 outranks the ticket,
   so the multiple on the length's other side is stored. If that's outside it too, the button is
   refused, with exit code 1. No accepted capture is given up, and no length is split in two, to make
@@ -21,7 +25,8 @@
    then puts back what was there, and if that fails too, it says that `--out` may be the new file. A
    run without `--base`, or whose `--out` was an empty file, puts nothing back: it exits with 3, and
    the whole new file stays.
-7. If most of my captures show a button's command, a tap sends it.
+7. A tap leaves out nothing that most of my captures show and agree on, except further rounds of what
+   it has sent, or a repeat of one or two flashes.
 8. Lengths in different bands stay apart, unless I'm warned for that button.
 9. Keeping them apart never gets a file refused.
 10. Every button of `--base` that I didn't replace or clear keeps its number and its exact bytes.
@@ -83,8 +88,9 @@
 - Twice the tolerance, and not the bands, decides whether an opening already ends with a round.
 - Adding it takes a majority of all the button's captures that agree and reach the end of the first
   round, less its gap. It's then accepted, even if it needs another shape or shorter captures would
-  make another group larger, and the shorter ones are strays that end too soon. With no such majority,
-  they count as taps.
+  make another group larger, and the shorter ones are strays that end too soon.
+- With no such majority, as much of the round is added as one has, with the off that follows, by the
+  same rules. The repeat keeps its length, and goes on from there.
 - A capture of a repeating button may stop anywhere after one tap. Captures of a button that doesn't
   repeat have to have the same number of pulses.
 - Each stored pulse has the average of the accepted pulses that it replays. A button's averages are
@@ -109,7 +115,7 @@
 - A button also gets that warning if two of its bands are rounded to the same length.
 - Captures are accepted or rejected by the rounded lengths, so a stray that they replay is accepted.
 - If rounding puts the round in a tap more than twice the tolerance from the repeat, a round is added
-  to the opening, by the rule above. If it has taken in two already, its lengths can't be rounded.
+  to the opening, by the rules above. If it has taken in more than one, its lengths can't be rounded.
 - Buttons that can't be told apart at the tolerance get a warning, and are still written.
 - The format holds 255 buttons, each with 16 lengths and 65,535 stored pulses of up to 16,777,215 us.
 - The old packer takes one capture, so it's given the longest accepted one, with the same tolerance.

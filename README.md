@@ -108,8 +108,8 @@ you can run it again.
 - If the disk fails at the last step of a save, the run exits with 3, but `--out` may be the whole new
   file. An update puts the earlier button file back, or says that it couldn't.
 - Lengths in one band can merge, with no warning, such as 1,000 and 1,100 us.
-- Cut-off captures count as taps where whole ones are no majority. If the opening is only a lead-in, a
-  tap then sends only that.
+- If most captures are cut off in the first round, a tap stops where they do, even in the middle of a
+  frame or just after a lead-in. Rejected captures don't count toward a longer tap.
 - A double press on one line, among only taps, sets the repeat. So does one beside a hold that has its
   own repeat only twice.
 - A first frame that's within twice the tolerance of the repeating one counts as a round of it. So if
@@ -137,11 +137,11 @@ src/distinct.stet and src/update_rules.stet.
   goes for every button, whatever bytes OLD had.
 - A captured button's opening and repeating part are whole frames of an accepted capture, where a frame
   ends at an off of at least 6 ms. That capture has the repeating part twice, less the last off. The
-  opening may also hold up to two rounds of that part.
+  opening may also take in any amount of that part, up to two rounds, and the repeat goes on from there.
 - If a captured button doesn't repeat, it has as many pulses as each accepted capture.
-- If it does repeat, a tap ends with one round of the repeating part, to within twice the tolerance.
-  There are two exceptions: a part that's only one or two flashes, and one whose first round isn't all
-  there in a majority of the button's captures, counting only accepted ones.
+- If it does repeat, and most of its captures are accepted and longer than a tap, then a tap ends with
+  one round of the repeating part, to within twice the tolerance and but for its last off. The one
+  exception is a part that's only one or two flashes.
 - Two buttons that are captured in the same run send different signals when they're held, if an
   accepted capture of one differs from one of the other:
   - at some pulse, by more than twice the tolerance, as a share of the two pulses' average;
@@ -164,8 +164,8 @@ The proofs stop there. They don't say:
 - That good captures are ever packed, or what the report prints.
 - That the saved repeat is the part that the remote repeats. A repeat may be missed, or the end of a
   command may be taken for one.
-- That a tap sends the whole command. It may take a hold to replay a capture of a tap, and two buttons
-  that differ only in their repeating parts can have the same tap.
+- That a tap sends the whole command, if that's only in a minority of the captures, in rejected ones or
+  in a repeat of one or two flashes. Two buttons that differ only there can have the same tap.
 - That buttons get different codes if they differ only in how many times they repeat, or if one of them
   is kept from OLD.
 
@@ -188,7 +188,7 @@ The proofs stop there. They don't say:
 - That the lengths saved with `--tick` are the best multiples for those saved without it, that a button
   is only refused for its lengths if some length has none, and that merged bands get a warning. That's
   compared with trying every multiple.
-- That a majority of whole captures is found, and accepted, when others were cut off.
+- That the majority which has most of the first round is found, and accepted, when others were cut off.
 - Which lines are refused as malformed, including joined lines and names that look the same, and the
   exit codes.
 - The report, including that it names every stray and why, warns of buttons that look alike or are

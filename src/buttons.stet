@@ -4,7 +4,7 @@ import ./codes { Code, Mismatch, max_pulses }
 import ./consensus { Consensus, find_consensus, find_consensus_in, windows_of }
 import ./grouping { group, group_by_band, mixes_bands }
 import ./pulses { Capture, Tolerance }
-import ./shapes { Shape, find_shape, shows_group_shape, shows_shape, shows_split }
+import ./shapes { Shape, find_shape, shows_shape, shows_split_within }
 import ./ticks { NoMultiple, Tick, is_rounded, round_lengths }
 
 pub data Stray { capture: Capture, mismatch: Mismatch }
@@ -19,12 +19,13 @@ pub type Button {
   claim every stray in @strays { not @code.replays(stray.capture, @tolerance) }
   claim @accepted.size > @strays.size
   // No stored pulse is made up. The last gap may only have been heard a round earlier, and so may
-  // the last round, if a round has joined an opening that was already one longer.
+  // the last round, if some of a round has joined an opening that was already one longer.
   claim any capture in @accepted {
     capture.pulses.size >= @code.shape.size() - 1
-      or shows_split(
+      or shows_split_within(
         capture.pulses,
-        @code.shape.opening - 2 * @code.shape.repeat,
+        @code.shape.opening - @code.shape.repeat,
+        @code.shape.repeat,
         @code.shape.repeat,
       )
   }
@@ -32,9 +33,9 @@ pub type Button {
   claim any capture in @accepted {
     shows_shape(capture.pulses, @code.shape.opening, @code.shape.repeat)
   }
-  // A tap only leaves out what may be the command if no majority was heard to send it.
+  // A tap only leaves out what may be the command if no majority was heard to send any more.
   claim if @code.may_hide_command(@tolerance) {
-    2 * @accepted.count(capture => @code.shape.is_heard_in(capture.pulses.size))
+    2 * @accepted.count(capture => capture.pulses.size > @code.shape.opening)
       <= @accepted.size + @strays.size
   }
 
@@ -80,8 +81,10 @@ pub fn Button.with_lengths_apart(self, captures: [Capture]) -> Button? {
   prove is_shaped_from(code, captures, @tolerance)
 
   // Shared lengths may have hidden that the opening doesn't end with a round.
-  if code.may_hide_command(@tolerance) and replays_whole_majority(code, captures, @tolerance) {
-    code = joined(try code_of_whole_captures(shape, captures, @tolerance)) catch _ { return none }
+  if cuts_tap_short(code, captures, @tolerance) {
+    least = opening_most_have(code, captures, @tolerance) - 1
+    regrouped = code_of_long_captures(shape, least, captures, @tolerance) catch _ { return none }
+    code = joined(try regrouped, captures, @tolerance) catch _ { return none }
   }
 
   button = judge(code, captures, @tolerance, capture => @agreed_with(capture))
@@ -106,10 +109,11 @@ pub fn Button.rounded(self, captures: [Capture], tick: Tick) -> Button {
   prove every capture in @accepted { code.replays(capture, @tolerance) }
 
   // Rounding may have pulled the end of the opening apart from the round that it stood for.
-  if code.may_hide_command(@tolerance) and replays_whole_majority(code, captures, @tolerance) {
+  if cuts_tap_short(code, captures, @tolerance) {
     if not @may_take_in_a_round() { fail Refusal.rounding_hides_command }
     prove is_split_from(code, captures, @tolerance)
-    return judge(joined(code), captures, @tolerance, capture => @agreed_with(capture))
+    longer = joined(code, captures, @tolerance)
+    return judge(longer, captures, @tolerance, capture => @agreed_with(capture))
   }
 
   judge(code, captures, @tolerance, capture => @agreed_with(capture))
@@ -124,13 +128,15 @@ pub fn Button.mixes_bands(self) -> Bool {
 fn Button.may_take_in_a_round(self) -> Bool {
   claim if result {
     any capture in @accepted {
-      shows_group_shape(capture.pulses, @code.shape.opening, @code.shape.repeat)
+      shows_split_within(
+        capture.pulses, @code.shape.opening, @code.shape.repeat, @code.shape.repeat,
+      )
     }
   }
 
   @accepted.any(capture => {
     own = find_shape(capture.pulses, @tolerance)
-    own == @code.shape or own.with_longer_opening() == @code.shape
+    own.repeat == @code.shape.repeat and own.opening <= @code.shape.opening <= own.size()
   })
 }
 
@@ -148,10 +154,7 @@ fn judge(
   agreed_before: fn(Capture) -> Bool,
 ) -> Button {
   proved require is_shaped_from(code, captures, tolerance)
-  proved require if code.may_hide_command(tolerance) {
-    not replays_whole_majority(code, captures, tolerance)
-  }
-
+  proved require not cuts_tap_short(code, captures, tolerance)
   claim result.code == old code and result.tolerance == tolerance and result.divides(captures)
   claim every capture in captures {
     result.accepted.has(capture) or any stray in result.strays { stray.capture == capture }
@@ -194,11 +197,13 @@ pub fn Button.passes_for(self, other: Button) -> Bool {
 spec fn is_split_from(code: Code, captures: [Capture], tolerance: Tolerance) -> Bool {
   any capture in captures {
     code.replays(capture, tolerance)
-      and shows_group_shape(capture.pulses, code.shape.opening, code.shape.repeat)
+      and shows_split_within(
+        capture.pulses, code.shape.opening, code.shape.repeat, code.shape.repeat,
+      )
   }
 }
 
-// The same, if its opening may have taken in a round since.
+// The same, if its opening may have taken in up to a round since.
 spec fn is_shaped_from(code: Code, captures: [Capture], tolerance: Tolerance) -> Bool {
   any capture in captures {
     code.replays(capture, tolerance)
@@ -225,51 +230,125 @@ fn code_for(consensus: Consensus) -> Code {
 }
 
 // The controller sends only the opening for a tap, and that may be just a lead-in that all of the
-// remote's buttons share. So a round is added to it, if most captures have that round.
+// remote's buttons share. So as much of a round is added to it as most captures have.
 fn with_whole_tap(take code: Code, captures: [Capture], tolerance: Tolerance) -> Code {
   claim if succeeds and is_split_from(old code, captures, tolerance) {
     is_shaped_from(result, captures, tolerance)
   }
 
-  claim if succeeds and result.may_hide_command(tolerance) {
-    not replays_whole_majority(result, captures, tolerance)
-  }
+  claim if succeeds { not cuts_tap_short(result, captures, tolerance) }
 
   if not code.may_hide_command(tolerance) { return code }
-  stops_sooner = captures.any(capture => {
-    not code.shape.is_heard_in(capture.pulses.size) and code.mismatch(capture, tolerance) is none
-  })
+  for least in reverse tap_sizes(code.shape, captures) {
+    stops_sooner = captures.any(capture => {
+      capture.pulses.size < least and code.mismatch(capture, tolerance) is none
+    })
 
-  // Those that stop sooner will be strays, so they get no say in the group or its lengths.
-  if stops_sooner and code_of_whole_captures(code.shape, captures, tolerance) is some(regrouped) {
-    return joined(regrouped)
+    if not stops_sooner { break }
+
+    // Those that stop sooner will be strays, so they get no say in the group or its lengths.
+    if code_of_long_captures(code.shape, least, captures, tolerance) is some(regrouped) {
+      return joined(regrouped, captures, tolerance)
+    }
+
+    if replays_long_majority(code, least, captures, tolerance) { break }
+
+    // The long ones may only agree in another shape. If they don't, a shorter tap is tried.
+    long = captures.filter(capture => capture.pulses.size >= least)
+    other = find_consensus(long, tolerance, captures.size / 2 + 1) else continue
+    return with_whole_tap(code_for(other), captures, tolerance)
   }
 
-  if not stops_sooner or replays_whole_majority(code, captures, tolerance) { return joined(code) }
-
-  // The whole ones may only agree in another shape. If they don't, the shorter ones are taps.
-  whole = captures.filter(capture => code.shape.is_heard_in(capture.pulses.size))
-  other = find_consensus(whole, tolerance, captures.size / 2 + 1) else return code
-  with_whole_tap(code_for(other), captures, tolerance)
+  joined(code, captures, tolerance)
 }
 
-// Returns none unless the captures that have all of the shape include a majority that agrees in it.
-fn code_of_whole_captures(shape: Shape, captures: [Capture], tolerance: Tolerance) -> Code? {
+// How many pulses a longer tap could have, less its last off, from the fewest up. It ends in the
+// first round, where a capture or the round does, and most captures get that far.
+fn tap_sizes(shape: Shape, captures: [Capture]) -> List<Int> {
+  var sizes = captures.map(capture => min(capture.pulses.size, shape.size() - 1)).sorted()
+  sizes.truncate((sizes.size + 1) / 2)
+  sizes.dedup()
+  sizes.filter(size => size > shape.opening)
+}
+
+// Returns none unless the captures of at least that many pulses include a majority that agrees in
+// the shape.
+fn code_of_long_captures(
+  shape: Shape,
+  least: Int,
+  captures: [Capture],
+  tolerance: Tolerance,
+) -> Code? {
   claim if succeeds and result is some(code) {
     code.shape == shape and is_split_from(code, captures, tolerance)
   }
 
-  whole = captures.filter(capture => shape.is_heard_in(capture.pulses.size))
-  code_for(try find_consensus_in(shape, whole, tolerance, captures.size / 2 + 1))
+  long = captures.filter(capture => capture.pulses.size >= least)
+  code_for(try find_consensus_in(shape, long, tolerance, captures.size / 2 + 1))
 }
 
-fn replays_whole_majority(code: Code, captures: [Capture], tolerance: Tolerance) -> Bool {
+fn replays_long_majority(
+  code: Code,
+  least: Int,
+  captures: [Capture],
+  tolerance: Tolerance,
+) -> Bool {
   accepted = captures.filter(capture => code.mismatch(capture, tolerance) is none)
-  2 * accepted.count(capture => code.shape.is_heard_in(capture.pulses.size)) > captures.size
+  2 * accepted.count(capture => capture.pulses.size >= least) > captures.size
 }
 
-fn joined(code: Code) -> Code {
-  size = code.shape.size() + code.shape.repeat
+// Whether a tap leaves out what may be the command, though most captures go on to some of that.
+fn cuts_tap_short(code: Code, captures: [Capture], tolerance: Tolerance) -> Bool {
+  code.may_hide_command(tolerance)
+    and replays_long_majority(code, code.shape.opening + 1, captures, tolerance)
+}
+
+// The opening with as much of the first round as a majority has, and the off that follows.
+fn opening_most_have(code: Code, captures: [Capture], tolerance: Tolerance) -> Size {
+  claim result % 2 == code.shape.opening % 2 and code.shape.opening <= result <= code.shape.size()
+  claim result == code.shape.size()
+    or not replays_long_majority(code, result + 1, captures, tolerance)
+
+  accepted = captures.filter(capture => code.mismatch(capture, tolerance) is none)
+  var opening = code.shape.opening
+  while opening < code.shape.size()
+      and 2 * accepted.count(capture => capture.pulses.size > opening) > captures.size {
+    opening += 2
+  }
+
+  opening
+}
+
+fn joined(code: Code, captures: [Capture], tolerance: Tolerance) -> Code {
+  require code.shape.opening > 0
+  claim if succeeds and is_split_from(code, captures, tolerance) {
+    is_shaped_from(result, captures, tolerance)
+  }
+
+  claim if succeeds { not cuts_tap_short(result, captures, tolerance) }
+
+  opening = opening_most_have(code, captures, tolerance)
+  size = opening + code.shape.repeat
   if size > max_pulses { fail Refusal.too_many_pulses(size) }
-  code.with_round_in_opening()
+  longer = code.with_opening(opening)
+  proof longer_tap_has_no_more_captures(code, longer, opening + 1, captures, tolerance)
+  longer
+}
+
+proof fn longer_tap_has_no_more_captures(
+  code: Code,
+  longer: Code,
+  least: Int,
+  captures: [Capture],
+  tolerance: Tolerance,
+) {
+  require every capture in captures {
+    if capture.pulses.size >= least and longer.replays(capture, tolerance) {
+      code.replays(capture, tolerance)
+    }
+  }
+
+  claim if replays_long_majority(longer, least, captures, tolerance) {
+    replays_long_majority(code, least, captures, tolerance)
+  }
 }

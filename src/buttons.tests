@@ -1,6 +1,8 @@
 import random
 import ./pulses { Micros }
-import ./remotes { at_speed, dish, jvc_frame, nec, nec_frame, noisy, numbered, press, random_frame, sony }
+import ./remotes {
+  at_speed, dish, jvc_frame, nec, nec_frame, noisy, numbered, press, random_frame, sony,
+}
 import ./shapes { Shape }
 
 test "noise averages out" {
@@ -59,14 +61,19 @@ test "an opening that has the command gets no round added, even if every capture
   expect learn(numbered([jvc]), 20).code.shape == Shape { opening: 36, repeat: 34 }
 }
 
-fn code_with_opening(opening: Size) -> Code {
+// The code for an opening of this size, and a capture that has this much of a round after it.
+fn tap_after(opening: Size, heard: Size) -> Code {
   references = List<Size>.filled_by(opening + 6, at => if at < opening { 0 } else { 1 })
-  Code { shape: Shape { opening, repeat: 6 }, lengths: [500, 1500], references }
+  code = Code { shape: Shape { opening, repeat: 6 }, lengths: [500, 1500], references }
+  pulses = references[..opening + heard].map(reference => code.lengths[reference])
+  with_whole_tap(code, numbered([pulses]), 20)
 }
 
-test "the round that's added to an opening counts toward the format's limit" {
-  expect with_whole_tap(code_with_opening(65_522), [], 20).shape.size() == 65_534
-  expect with_whole_tap(code_with_opening(65_524), [], 20) fails :too_many_pulses(65_536)
+test "what's added to an opening counts toward the format's limit" {
+  expect tap_after(65_522, 5).shape.size() == 65_534
+  expect tap_after(65_524, 5) fails :too_many_pulses(65_536)
+  expect tap_after(65_524, 3).shape.size() == 65_534
+  expect tap_after(65_526, 3) fails :too_many_pulses(65_536)
 }
 
 // With so few lengths, captures often agree or repeat by chance.
@@ -134,12 +141,12 @@ test "a capture may stop anywhere after one tap, but not before" (seed: u64) {
   tap_size = if opening.is_empty() { repeat.size - 1 } else { opening.size - 1 }
   hold = press(opening, repeat, 2)
   for size in 1..=hold.size by 2 {
-    // If there are as many of them as of holds, those that stop in the first round are taps.
+    // If there are as many of them as of holds, a tap stops in the first round where they do.
     for count in 1..=if size < tap_size { 1 } else { 2 } {
       presses = List.filled(2, hold) + List.filled(count, copy hold[..size])
       button = learn(shuffled(presses, edit rng), 20)
-      are_taps = count == 2 and size < opening.size + repeat.size - 1
-      added = if opening.is_empty() or repeat.size == 4 or are_taps { 0 } else { repeat.size }
+      most_have = if count == 2 { min(size + 1 - opening.size, repeat.size) } else { repeat.size }
+      added = if opening.is_empty() or repeat.size == 4 { 0 } else { most_have }
       is_stray = size < tap_size + added
       expect button.code.shape == Shape { opening: opening.size + added, repeat: repeat.size }
       expect button.strays.map(stray => stray.capture.pulses.size)

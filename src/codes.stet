@@ -42,17 +42,22 @@ pub fn Code.may_hide_command(self, tolerance: Tolerance) -> Bool {
   }
 }
 
-// The same signal, with the first round as part of the opening, so that a tap sends it too.
-pub fn Code.with_round_in_opening(self) -> Code {
-  require @shape.repeat > 0, @shape.size() + @shape.repeat <= max_pulses
-  claim result.shape == Shape { opening: @shape.size(), repeat: @shape.repeat }
-  claim every tolerance: Tolerance { not result.may_hide_command(tolerance) }
+// The same signal, with some or all of the first round in the opening, so that a tap sends that
+// too. The repeat keeps its length, and goes on from there.
+pub fn Code.with_opening(self, opening: Size) -> Code {
+  require @shape.repeat > 0, opening % 2 == 0, @shape.opening <= opening <= @shape.size()
+  require opening + @shape.repeat <= max_pulses
+  claim result.shape == Shape { opening, repeat: @shape.repeat }
+  claim if opening == @shape.size() {
+    every tolerance: Tolerance { not result.may_hide_command(tolerance) }
+  }
+
   claim every at: Size { result.pulse(at) == @pulse(at) }
 
   Code {
-    shape: Shape { opening: @shape.size(), repeat: @shape.repeat },
+    shape: Shape { opening, repeat: @shape.repeat },
     lengths: @lengths,
-    references: @references + @references[@shape.opening..],
+    references: @references + @references[@shape.opening..opening],
   }
 }
 

@@ -64,10 +64,14 @@ pub spec fn shows_group_shape(pulses: [Int], opening: Int, repeat: Int) -> Bool 
     or (opening >= repeat and shows_split(pulses, opening - repeat, repeat))
 }
 
-// The same for a stored shape, whose opening may have taken in the group's first round.
+// The same for an opening that may have taken in up to `most` pulses of the repeat.
+pub spec fn shows_split_within(pulses: [Int], opening: Int, repeat: Int, most: Int) -> Bool {
+  any start in opening - most..=opening { shows_split(pulses, start, repeat) }
+}
+
+// The same for a stored shape, whose opening may have taken in the group's first round, or a part.
 pub spec fn shows_shape(pulses: [Int], opening: Int, repeat: Int) -> Bool {
-  shows_group_shape(pulses, opening, repeat)
-    or (opening > repeat and shows_group_shape(pulses, opening - repeat, repeat))
+  shows_split_within(pulses, opening, repeat, 2 * repeat)
 }
 
 // Finds the smallest shape for one capture. A part only counts as repeating if it's whole frames,
