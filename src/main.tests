@@ -706,3 +706,20 @@ test "a tap sends a second frame that most captures have" with scenarios {
     Wrote 1 button in 33 of 1024 bytes. The old packer needs 39 bytes for 1.
     """)
 }
+
+const olufsen_tv: List<Micros> = [200, 3000, 200, 6000, 200, 9200, 200, 12_300, 200]
+
+test "the end of a command isn't taken for a repeat" with scenarios {
+  radio: List<Micros> = [200, 3000, 200, 9200, 200, 3000, 200, 6000, 200, 9200]
+    + [200, 3000, 200, 6000, 200, 12_300, 200]
+  expect_report(
+    captures_text("tv", List.filled(3, olufsen_tv)) + captures_text("radio", List.filled(3, radio)),
+    """
+      #  button  accepted  opening  repeat  lengths  new bytes  new error  old bytes  old error
+      0  tv        3 of 3        9       0        5         25       0.0%         24       0.0%
+      1  radio     3 of 3       17       0        5         29       0.0%         28       0.0%
+
+      Wrote 2 buttons in 55 of 1024 bytes. The old packer needs 53 bytes for 2.
+      """,
+  )
+}
