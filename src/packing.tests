@@ -7,8 +7,8 @@ import ./numbering { Replacement }
 import ./pulses { Micros, is_within }
 import ./records { any_record, blank, file_of, is_played_in_turn }
 import ./remotes {
-  at_speed, captures_text, dish, nec, noisy, numbered, pioneer, press, random_frame, share_a_length,
-  sony,
+  at_speed, captures_text, dish, nec, noisy, numbered, olufsen, pioneer, press, random_frame,
+  share_a_length, sony,
 }
 
 fn held(text: Str, number: u8) -> List<i32> { Legacy.expand(pack(text, 20, 1024).file, number, 1) }
@@ -112,6 +112,32 @@ test "a tap sends all that most captures have, up to the end of the first round"
   expect Legacy.expand(packing.file, 0, 3)[..hold.size].map(pulse => Int(pulse).abs()) == hold
   expect packing.captured()[0].button.strays.map(stray => (stray.capture.pulses, stray.mismatch))
     == presses.filter(pulses => pulses.size < tap.size).map(pulses => (pulses, Mismatch.too_short))
+}
+
+// Whether the code for three captures of this message sends all of it, and then stops.
+fn is_sent_once(message: List<Micros>) -> Bool {
+  file = pack(captures_text("a", List.filled(3, message)), 20, 1024).file
+  [0, 1].all(rounds => Legacy.expand(file, 0, u32(rounds)).size == message.size)
+}
+
+test "Bang & Olufsen's commands are sent whole, but for the two that README.md names" {
+  commands = List.filled_by(256, command => u8(command))
+  expect commands.filter(command => not is_sent_once(olufsen(command))) == [42, 170]
+}
+
+test "a message with a stop bit is sent whole, unless it ends with a part three times" (seed: u64) {
+  var rng = random.new(seed), message: List<Micros> = [200, 3000]
+  offs: List<Micros> = [3000, 6000, 9200, 12_300, 30_000]
+  for _ in 0..rng.below(12) { message.extend([200, offs[rng.below(offs.size)]]) }
+  message.extend([200, offs[2 + rng.below(3)], 200])
+
+  has_three_rounds = any round in 2..=(message.size + 1) / 3 {
+    every at in message.size + 1 - 3 * round..message.size - round {
+      share_a_length([message[at], message[at + round]], 20)
+    }
+  }
+
+  expect has_three_rounds or is_sent_once(message)
 }
 
 // The accepted pulses that one stored pulse replays, and the length that the expander sends for it.
