@@ -78,6 +78,8 @@
   Network's command 0 doesn't repeat, and holds of it that differ in length are refused.
 - A part repeats if it's whole frames, is heard twice, and goes on to the capture's end. One held
   capture is enough to set it, if the others are taps that agree with its opening.
+- In a capture that ends with a gap and then a single flash, a part has to be heard three whole times,
+  less the last gap.
 - The gap that closes a repeating part is at least half as long as any off in the capture's last
   round, so that a message of several frames isn't cut at a gap inside it.
 - Of the splits that those rules allow, the one that stores fewest pulses is taken, and then the one

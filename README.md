@@ -110,6 +110,12 @@ you can run it again.
 - Lengths in one band can merge, with no warning, such as 1,000 and 1,100 us.
 - If most captures are cut off in the first round, a tap stops where they do, even in the middle of a
   frame or just after a lead-in. Rejected captures don't count toward a longer tap.
+- A capture that ends with a gap and then a single flash is taken to end with a stop bit, so a part only
+  repeats in it if it's there three whole times. That's a guess, and can be wrong either way:
+  - A command whose last bits come three times still loses its end. In Bang & Olufsen's timings, commands
+    42 and 170 of the 256 do.
+  - A hold of two rounds that ends that way, or is cut off one flash into its third, doesn't repeat. It
+    may then be rejected, or leave no majority, so hold each button for longer.
 - A double press on one line, among only taps, sets the repeat. So does one beside a hold that has its
   own repeat only twice.
 - A first frame that's within twice the tolerance of the repeating one counts as a round of it. So if
@@ -136,8 +142,10 @@ src/distinct.stet and src/update_rules.stet.
 - A replay begins with on, and on and off strictly alternate, however long the button is held. That
   goes for every button, whatever bytes OLD had.
 - A captured button's opening and repeating part are whole frames of an accepted capture, where a frame
-  ends at an off of at least 6 ms. That capture has the repeating part twice, less the last off. The
-  opening may also take in any amount of that part, up to two rounds, and the repeat goes on from there.
+  ends at a gap: an off of at least 6 ms, and at least three times the capture's shortest. That capture
+  has the repeating part twice, less the last off, or three times if it ends with a gap and a single
+  flash. The opening may also take in any amount of that part, up to two rounds, and the repeat then
+  goes on from there.
 - If a captured button doesn't repeat, it has as many pulses as each accepted capture.
 - If it does repeat, and most of its captures are accepted and longer than a tap, then a tap ends with
   one round of the repeating part, to within twice the tolerance and but for its last off. The one
@@ -199,5 +207,5 @@ The proofs stop there. They don't say:
 - That an update whose save fails leaves the files as they were, and that of two updates at once,
   neither undoes the other.
 
-The tests' captures are made up, mostly from the NEC, Sony, JVC and Dish Network timings, and none came
-from a real receiver.
+The tests' captures are made up, mostly from the NEC, Sony, JVC, Dish Network and Bang & Olufsen
+timings, and none came from a real receiver.

@@ -50,8 +50,8 @@ pub fn pioneer(command: u8, rounds: Int) -> List<Micros> {
   press(nec_frame(155), nec_frame(command), rounds)
 }
 
-// Bang & Olufsen's bits are offs of 3, 6 or 9 ms, by how each differs from the one before. A message
-// ends with an off of 12 ms and a flash.
+// Bang & Olufsen's bits are offs of 3, 6 or 9 ms, by how each differs from the one before. A
+// message ends with an off of 12 ms and a flash.
 pub fn olufsen(command: u8) -> List<Micros> {
   var pulses: List<Micros> = [200, 2925, 200, 2925, 200, 15_425, 200, 2925], before = 0
   for at in reverse 0..16 {

@@ -50,12 +50,14 @@ spec fn is_gap(pulses: [Int], at: Int) -> Bool {
 }
 
 // Whether the pulses are evidence for this split. If nothing repeats, they're just the opening.
-// Otherwise both parts are whole frames, and the repeat is heard twice, but for its last gap.
+// Otherwise both parts are whole frames, and the repeat is heard twice, but for its last gap. It's
+// heard three times if the pulses end with a gap and a single flash.
 pub spec fn shows_split(pulses: [Int], opening: Int, repeat: Int) -> Bool {
   if repeat == 0 { return pulses.size == opening }
   (opening == 0 or is_gap(pulses, opening - 1))
     and is_gap(pulses, opening + repeat - 1)
     and pulses.size >= opening + 2 * repeat - 1
+    and if is_gap(pulses, pulses.size - 2) { pulses.size >= opening + 3 * repeat - 1 }
 }
 
 // The same for a shape that a group agrees in, whose opening may be one round longer.
@@ -75,16 +77,19 @@ pub spec fn shows_shape(pulses: [Int], opening: Int, repeat: Int) -> Bool {
 }
 
 // Finds the smallest shape for one capture. A part only counts as repeating if it's whole frames,
-// is heard twice, and goes on to the end. Otherwise a run of equal bits would pass for a repeat.
+// is heard again, and goes on to the end. Otherwise a run of equal bits would pass for a repeat.
 pub fn find_shape(pulses: [Micros], tolerance: Tolerance) -> Shape {
   require pulses.size % 2 == 1
   claim shows_split(pulses, result.opening, result.repeat)
 
   var best = Shape { opening: pulses.size, repeat: 0 }
   gap = shortest_gap(pulses) else return best
-  for repeat in 2..=(pulses.size + 1) / 2 by 2 {
+
+  // A last flash by itself is likely to be a stop bit, and the gap before it a part of the command.
+  rounds = if pulses[pulses.size - 2] >= gap { 3 } else { 2 }
+  for repeat in 2..=(pulses.size + 1) / rounds by 2 {
     if repeat >= best.size() { break }
-    if opening_before(repeat, pulses, gap, tolerance) is some(opening) {
+    if opening_before(repeat, rounds, pulses, gap, tolerance) is some(opening) {
       if opening + repeat < best.size() { best = Shape { opening, repeat } }
     }
   }
@@ -99,21 +104,32 @@ fn shortest_gap(pulses: [Micros]) -> Int? {
     gap >= 6000 and any at, off in pulses { at % 2 == 1 and gap >= 3 * off }
   }
 
+  claim every at, off in pulses {
+    if is_gap(pulses, at) { result is some(gap) and off >= gap }
+  }
+
   offs = List<Micros>.filled_by(pulses.size / 2, pair => pulses[2 * pair + 1])
   gap = max(6000, 3 * try offs.min())
   if offs.any(off => off >= gap) { gap } else { none }
 }
 
-// Returns the shortest opening after which the pulses come round every `repeat`.
-fn opening_before(repeat: Size, pulses: [Micros], gap: Int, tolerance: Tolerance) -> Size? {
+// Returns the shortest opening after which the pulses come round every `repeat`, at least
+// `rounds` times.
+fn opening_before(
+  repeat: Size,
+  rounds: Size,
+  pulses: [Micros],
+  gap: Int,
+  tolerance: Tolerance,
+) -> Size? {
   claim if result is some(opening) {
     opening % 2 == 0
-      and opening + 2 * repeat - 1 <= pulses.size
+      and opening + rounds * repeat - 1 <= pulses.size
       and (opening == 0 or pulses[opening - 1] >= gap)
       and pulses[opening + repeat - 1] >= gap
   }
 
-  latest = pulses.size + 1 - 2 * repeat  // The second round may lack its last gap.
+  latest = pulses.size + 1 - rounds * repeat  // The last round may lack its gap.
   var earliest = 0, longest_off = 0
   for last in pulses.size - repeat..pulses.size {
     earliest = max(earliest, start_of_run(last, repeat, pulses, tolerance))

@@ -63,6 +63,14 @@ test "a gap is at least 6 ms, and at least three times the shortest off" {
   expect shape_of(press([], [500, 3000, 500, 8999], 2)) == (7, 0)
 }
 
+test "before a gap and a last flash, a part has to be heard three whole times" {
+  frame: List<Micros> = [500, 500, 500, 9000]
+  expect shape_of(press([], frame + frame + [500, 9000], 1)) == (9, 0)
+  expect shape_of(press([], frame + frame + frame + [500, 9000], 1)) == (0, 4)
+  expect shape_of(press(frame, [200, 20_000], 2)) == (7, 0)
+  expect shape_of(press(frame, [200, 20_000], 3)) == (4, 2)
+}
+
 test "a part that stops before the capture's end doesn't repeat" {
   expect shape_of(press([], sony_frame(1) + sony_frame(1) + sony_frame(1) + sony_frame(2), 1))
     == (103, 0)
@@ -75,9 +83,10 @@ fn may_repeat(pulses: [Micros], opening: Size, repeat: Size, tolerance: Toleranc
   var gaps = offs.filter(at => pulses[at] >= 6000)
   gaps.retain(at => offs.any(other => pulses[at] >= 3 * pulses[other]))
 
-  is_heard_twice = opening + 2 * repeat - 1 <= pulses.size
+  times = if gaps.has(pulses.size - 2) { 3 } else { 2 }
+  is_heard_enough = opening + times * repeat - 1 <= pulses.size
   is_whole_frames = (opening == 0 or gaps.has(opening - 1)) and gaps.has(opening + repeat - 1)
-  if not is_heard_twice or not is_whole_frames { return false }
+  if not is_heard_enough or not is_whole_frames { return false }
 
   last_round = offs.filter(at => at >= pulses.size - repeat)
   if last_round.any(at => pulses[opening + repeat - 1] < pulses[at] / 2) { return false }
