@@ -723,3 +723,44 @@ test "the end of a command isn't taken for a repeat" with scenarios {
       """,
   )
 }
+
+// The message, as many times as that, with a pause of 90 ms between.
+fn with_pauses(message: [Micros], times: Int) -> List<Micros> {
+  press([], message + [90_000], times)
+}
+
+const play_message = press(frame_b, frame_a, 2)
+
+test "a hold of the whole message sets the repeat, though the taps have their own" with scenarios {
+  expect_report(
+    captures_text("play", [1, 1, 3].map(times => with_pauses(play_message, times)))
+      + captures_text("tv", [1, 1, 3].map(times => with_pauses(olufsen_tv, times))),
+    """
+      #  button  accepted  opening  repeat  lengths  new bytes  new error  old bytes          old error
+      0  play      3 of 3        0      18        5         29       0.0%         44  wrong pulse count
+      1  tv        3 of 3        0      10        6         28       0.0%         37  wrong pulse count
+
+      Wrote 2 buttons in 58 of 1024 bytes. The old packer needs 82 bytes for 2.
+      """,
+  )
+}
+
+test "a slip and a double press are strays, but a \"still held\" isn't" with scenarios {
+  up = press([], frame_a, 3)
+  down = press([], [2400, 600, 1200, 600, 1200, 25_000], 2)
+  expect_report(
+    captures_text("up", [up, up, press(up + [25_000], frame_b, 3)])
+      + captures_text("play", [1, 1, 2].map(times => with_pauses(play_message, times)))
+      + captures_text("down", [down, down, press(down + [25_000], [9000, 4500, 600, 96_000], 3)]),
+    """
+      #  button  accepted  opening  repeat  lengths  new bytes  new error  old bytes  old error
+      0  up        2 of 3        0       6        4         20       0.0%         20       0.0%
+      1  play      2 of 3       12       6        4         26       0.0%         23       0.0%
+      2  down      3 of 3       12       4        7         34       0.0%         34       0.0%
+
+      Rejected line 3 (up): pulse 21 is 1200 us, and not about 600.
+      Rejected line 6 (play): pulse 18 is 90000 us, and not about 25000.
+      Wrote 3 buttons in 81 of 1024 bytes. The old packer needs 78 bytes for 3.
+      """,
+  )
+}
