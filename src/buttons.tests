@@ -265,6 +265,53 @@ test "a repeat that's heard as often in each of two groups is settled by their s
   expect learn(numbered(presses), 20).code.shape == Shape { opening: 0, repeat: 68 }
 }
 
+// A made-up remote's message, which ends with the same frame two or more times, and that frame.
+fn repeating_message(edit rng: random.Rng) -> (List<Micros>, List<Micros>) {
+  opening: List<Micros> = if rng.below(2) == 0 { [] } else { random_frame(9000, edit rng) }
+  frame = random_frame(4000, edit rng)
+  (press(opening, frame, 2 + rng.below(3)), frame)
+}
+
+test "a hold repeats the taps' whole message, and a double press changes nothing" (seed: u64) {
+  var rng = random.new(seed)
+  (message, _) = repeating_message(edit rng)
+  taps = List.filled(2 + rng.below(4), message)
+  for times in 2..=5 {
+    long = press([], message + [60_000 + rng.below(200_000)], times)
+    button = learn(shuffled(taps + [long], edit rng), 20)
+    if times == 2 {
+      expect button.code.shape == learn(numbered(taps), 20).code.shape
+      expect button.strays.map(stray => stray.capture.pulses.size) == [long.size]
+    } else {
+      expect button.code.shape == Shape { opening: 0, repeat: message.size + 1 }
+      expect button.strays.is_empty()
+    }
+  }
+}
+
+test "a hold never sends frames that most captures lack, but for a \"still held\"" (seed: u64) {
+  var rng = random.new(seed)
+  (message, frame) = repeating_message(edit rng)
+
+  // One of the good captures may be a hold, so that the slips needn't make a larger group.
+  var good = List.filled(2 + rng.below(4), message)
+  good[0].extend(if rng.below(2) == 0 { [] } else { [30_000] + press([], frame, 3) })
+  other: List<Micros> = each(
+    [2000, 30_000],
+    random_frame(2000, edit rng),
+    random_frame(2000, edit rng) + random_frame(1000, edit rng),
+  )
+
+  slips = List.filled(1 + rng.below(good.size - 1), press(message + [30_000], other, 9))
+  button = learn(shuffled(good + slips, edit rng), 20)
+  if other.size == 4 {
+    expect button.code.shape == Shape { opening: message.size + 1, repeat: 4 }
+  } else {
+    expect button.code.shape == learn(numbered(good), 20).code.shape
+    expect button.strays.map(stray => stray.capture.pulses.size) == slips.map(slip => slip.size)
+  }
+}
+
 fn apart(presses: [List<Micros>], tolerance: Tolerance = 20) -> Button? {
   captures = numbered(presses)
   learn(captures, tolerance).with_lengths_apart(captures)
