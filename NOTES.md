@@ -68,6 +68,15 @@
 - A majority that repeats keeps its opening and repeat against a larger group that would store
   more, if some capture fits both and has all that the larger group would store. The extra pulses
   would only be more rounds, with a glitch in them.
+- Most captures "agree on a repeat of their own" if more than half of all agree, and each of those has
+  that repeat by itself. Taps that have a frame only once don't count. Then two rules come first:
+  - A capture that has their whole message three times, with a longer pause between than any off of
+    theirs, is a hold, and sets the repeat, even against a larger group. Their whole message is one that
+    more than half of all captures have from start to end, and a majority has to agree with the hold.
+    Twice is a double press. If the hold is just one frame over and over, within the tolerance, that
+    frame is still the repeat.
+  - A capture that goes on to repeat only frames that none of them has is a stray, unless that repeat is
+    exactly two flashes. Frames are the same if one length suits each pair of pulses, whatever their gaps.
 - Before a button is refused for want of a majority, each capture's split is also tried with the
   opening one round longer.
 - A refusal says how many captures agree. Above 32 captures it only says that no more than half do.

@@ -116,8 +116,18 @@ you can run it again.
     42 and 170 of the 256 do.
   - A hold of two rounds that ends that way, or is cut off one flash into its third, doesn't repeat. It
     may then be rejected, or leave no majority, so hold each button for longer.
-- A double press on one line, among only taps, sets the repeat. So does one beside a hold that has its
-  own repeat only twice.
+- A double press on one line, among only taps that don't repeat, sets the repeat. So does one beside a
+  hold that has its own repeat only twice.
+- If most captures have a repeat of their own, as B A A and A A A do, two guesses decide what a longer
+  one is:
+  - Their whole message three times, with longer pauses than any of theirs, is a hold, and the whole
+    message repeats. So three quick presses on one line count as a hold. A real hold is missed, and
+    usually rejected, if it has the message only twice, or if its pauses are no longer than theirs, or
+    if the taps differ so much in length that no majority has the same message.
+  - One that goes on to repeat only other frames is a slip onto another button, and is rejected. So is a
+    real hold that does that, unless it repeats just two flashes. Then hold the button in most captures.
+    A slip can still set the repeat if it repeats two flashes, or any frame within about twice the
+    tolerance of one of theirs, or if the other captures have no repeat of their own.
 - A first frame that's within twice the tolerance of the repeating one counts as a round of it. So if
   they differ only as RC-MM's 444 and 611 us do, a tap at 20% sends just the first.
 - Dish Network's command 0 doesn't repeat, since its 6,100 us gap isn't three times its shortest off,
@@ -186,6 +196,8 @@ The proofs stop there. They don't say:
 - That the group of captures which NOTES.md describes is found, and a button is only refused for want
   of a majority if it has none. That's compared with trying every group of up to eight captures, and
   with the same lines in another order.
+- That a hold of the whole message sets the repeat, and that a slip or a double press doesn't, beside
+  captures that have a repeat of their own. That's also compared with trying every group.
 - That glitches in a minority of holds don't change the opening or the repeat, if a good hold is at
   least as long as they are.
 - That the smallest opening and repeat are found, which is compared with trying every split, and that

@@ -1,7 +1,7 @@
 import random
 import ./pulses { Micros }
 import ./remotes {
-  at_speed, dish, jvc_frame, nec, nec_frame, noisy, numbered, press, random_frame, sony,
+  at_speed, dish, jvc_frame, nec, nec_frame, noisy, numbered, press, random_frame, sony, sony_frame,
 }
 import ./shapes { Shape }
 
@@ -304,12 +304,44 @@ test "a hold never sends frames that most captures lack, but for a \"still held\
 
   slips = List.filled(1 + rng.below(good.size - 1), press(message + [30_000], other, 9))
   button = learn(shuffled(good + slips, edit rng), 20)
-  if other.size == 4 {
+
+  // As ever, a majority keeps its repeat if its own hold fits the larger shape too.
+  fits_both = good[0] != message and frame.size == other.size
+  if other.size == 4 and not fits_both {
     expect button.code.shape == Shape { opening: message.size + 1, repeat: 4 }
   } else {
     expect button.code.shape == learn(numbered(good), 20).code.shape
     expect button.strays.map(stray => stray.capture.pulses.size) == slips.map(slip => slip.size)
   }
+}
+
+test "a hold's pauses have to be longer than any of the taps'" {
+  tap: List<Micros> = [9000, 500, 500, 20_000, 4000, 500, 500, 25_000, 4000, 500, 500]
+  for (pause, repeat) in [(25_000, 4), (25_001, 12)] {
+    expect learn(numbered([tap, tap, press([], tap + [pause], 3)]), 20).code.shape.repeat == repeat
+  }
+}
+
+test "a hold of the message wins, even where its group is no larger" {
+  tap = sony(5, 3)
+  presses = [tap, tap, tap, sony(5, 9), press([], tap + [90_000], 3)]
+  button = learn(numbered(presses), 20)
+  expect button.code.shape == Shape { opening: 0, repeat: 78 }
+  expect button.strays.map(stray => stray.capture.line) == [4]
+}
+
+test "a capture that goes on to repeat one of the taps' frames isn't a slip" {
+  tap = sony(5, 2)
+  hold = press(tap + [25_000], sony_frame(6) + sony_frame(5), 3)
+  button = learn(numbered([tap, tap, hold]), 20)
+  expect button.code.shape.repeat == 52 and button.strays.is_empty()
+}
+
+test "a slip is a stray beside captures that only agree with a longer opening" {
+  taps = [flashes(1000, 1400, 3), flashes(900, 1300, 3)]
+  button = learn(numbered(taps + [press(taps[0] + [30_000], sony_frame(6), 3)]), 20)
+  expect button.code.shape == Shape { opening: 6, repeat: 6 }
+  expect button.strays.map(stray => stray.capture.line) == [3]
 }
 
 fn apart(presses: [List<Micros>], tolerance: Tolerance = 20) -> Button? {

@@ -1,7 +1,7 @@
 // Finds the signal that most of a button's captures agree on.
-import ./pulses { Capture, Tolerance, Window, is_within }
+import ./pulses { Capture, Micros, Tolerance, Window, is_within }
 import ./rivals { Rivals }
-import ./shapes { Shape, find_shape, shows_group_shape }
+import ./shapes { Shape, find_shape, frames_in, shows_group_shape, shows_split }
 
 // For each stored place, the lengths that suit every pulse that the members have there. A member is
 // a capture's place in the list. The last gap has no window if no member gets that far.
@@ -25,21 +25,22 @@ type Search {
     }
   }
 
-// Returns the best group that agrees in the shape of one of its members. If that's no majority, the
-// first round may be what they differ in, so each shape is also tried with that in its opening.
-// Returns none if the group would have fewer than `at_least` members.
+// Returns the best group that agrees in the shape of one of its members. If most captures have a
+// repeat of their own, a hold of their whole message outranks them, and a slip onto another button
+// leads no group. Returns none if the group would have fewer than `at_least` members.
 pub fn find_consensus(captures: [Capture], tolerance: Tolerance, at_least: Int = 1) -> Consensus? {
   claim if result is some(consensus) {
     any capture in captures { consensus.is_led_by(capture, tolerance) }
   }
 
   search = Search(captures, tolerance)
-  best = search.best_group(at_least)
-  if best is some(group) and 2 * group.members.size > captures.size { return best }
+  majority = max(captures.size / 2 + 1, at_least)
+  theirs = search.own_repeat(majority) else return search.best_with_any_opening(at_least)
+  holds = search.led_by((capture, own) => search.is_hold(capture, own, theirs, majority))
+  if holds.best_group(majority) is some(held) { return held }
 
-  longer_shapes = search.own_shapes.map(shape => (try shape).with_longer_opening())
-  to_win = if best is some(group) { group.members.size + 1 } else { at_least }
-  Search { ..search, own_shapes: longer_shapes }.best_group(to_win) else best
+  no_slips = search.led_by((capture, own) => not search.is_slip(capture, own, theirs))
+  no_slips.best_with_any_opening(at_least)
 }
 
 // Returns the largest group that agrees in this shape, which has to be one of its members' own.
@@ -76,8 +77,110 @@ fn Search.new(captures: [Capture], tolerance: Tolerance) -> Search {
   Search { captures, own_shapes, order, tolerance }
 }
 
+// No opening has been made longer yet.
+spec fn Search.is_as_heard(self) -> Bool {
+  every member, own in @own_shapes {
+    if own is some(shape) {
+      shows_split(@captures[member].pulses, shape.opening, shape.repeat)
+    }
+  }
+}
+
+fn Search.with_longer_openings(self) -> Search {
+  proved require @is_as_heard()
+
+  Search { ..self, own_shapes: @own_shapes.map(shape => (try shape).with_longer_opening()) }
+}
+
+// The same search, in which only these captures may lead a group.
+fn Search.led_by(self, may_lead: fn(Capture, Shape) -> Bool) -> Search {
+  claim result.captures == @captures and result.tolerance == @tolerance
+  claim if @is_as_heard() { result.is_as_heard() }
+
+  own_shapes = List<Shape?>.filled_by(@captures.size, member => {
+    own = try @own_shapes[member]
+    if may_lead(@captures[member], own) { own } else { none }
+  })
+
+  Search { ..self, own_shapes }
+}
+
+// From the smallest up.
+fn Search.shapes(self) -> List<Shape> {
+  var shapes = @own_shapes.filter_map(own => own).sorted_by(shape => (shape.size(), shape.opening))
+  shapes.dedup()
+  shapes
+}
+
+// Returns a majority that agrees in a shape, and whose members each have its repeat by themselves.
+// It isn't looked for unless another shape could take one of them for a tap.
+fn Search.own_repeat(self, majority: Int) -> Consensus? {
+  proved require @is_as_heard()
+
+  repeating = @order.filter(member => @own_shapes[member]?.repeat != 0)
+  shortest = try repeating.map(member => @captures[member].pulses.size).min()
+  if not @shapes().any(shape => shape.repeat > 0 and shape.size() > shortest) { return none }
+
+  for search in [self, @with_longer_openings()] {
+    for shape in search.shapes() {
+      theirs = Set.of(repeating.filter(member => {
+        @own_shapes[member]?.repeat == shape.repeat
+          and shape.is_heard_in(@captures[member].pulses.size)
+      }))
+
+      if theirs.size < majority { continue }
+      candidates = search.candidates(shape).filter(candidate => theirs.has(candidate.member))
+      if search.largest_among(candidates, shape, majority) is some(group) { return group }
+    }
+  }
+
+  none
+}
+
+// Whether the capture is the majority's whole message three times, with longer pauses between than
+// any of theirs.
+fn Search.is_hold(self, capture: Capture, own: Shape, theirs: Consensus, majority: Int) -> Bool {
+  if own.opening > 0 or own.rounds_in(capture.pulses.size) < 3 { return false }
+  message = own.repeat - 1
+  pause = min(capture.pulses[message], capture.pulses[message + own.repeat])
+  theirs.members.count(member => @captures[member].pulses.size == message) >= majority
+    and theirs.members.all(member => {
+      every at, off in @captures[member].pulses { at % 2 == 0 or off < pause }
+    })
+}
+
+// Whether the capture goes on to repeat only frames that the majority doesn't have. Two flashes may
+// mean "still held".
+fn Search.is_slip(self, capture: Capture, own: Shape, theirs: Consensus) -> Bool {
+  if own.repeat == 0 or own.repeat == 4 { return false }
+  repeated = frames_in(capture.pulses, own.opening, own.size())
+  not theirs.members.any(member => {
+    frames_in(@captures[member].pulses, 0, theirs.shape.size())
+      .any(frame => repeated.any(other => are_alike(frame, other, @tolerance)))
+  })
+}
+
+fn are_alike(one: [Micros], other: [Micros], tolerance: Tolerance) -> Bool {
+  one.size == other.size and every at, pulse in one {
+    Window(pulse, tolerance).shared_with(Window(other[at], tolerance)) is not none
+  }
+}
+
 spec fn Search.has_leader_of(self, consensus: Consensus) -> Bool {
   any capture in @captures { consensus.is_led_by(capture, @tolerance) }
+}
+
+// If the best group is no majority, the first round may be what they differ in, so each shape is
+// also tried with that in its opening.
+fn Search.best_with_any_opening(self, at_least: Int) -> Consensus? {
+  proved require @is_as_heard()
+  claim if result is some(consensus) { @has_leader_of(consensus) }
+
+  best = @best_group(at_least)
+  if best is some(group) and 2 * group.members.size > @captures.size { return best }
+
+  to_win = if best is some(group) { group.members.size + 1 } else { at_least }
+  @with_longer_openings().best_group(to_win) else best
 }
 
 // Returns the largest group, and of those the one with the smallest shape, unless another's repeat
@@ -85,9 +188,7 @@ spec fn Search.has_leader_of(self, consensus: Consensus) -> Bool {
 fn Search.best_group(self, at_least: Int) -> Consensus? {
   claim if result is some(consensus) { @has_leader_of(consensus) }
 
-  var shapes = @own_shapes.filter_map(own => own).sorted_by(shape => (shape.size(), shape.opening))
-  shapes.dedup()
-
+  shapes = @shapes()
   var best: Consensus? = none, to_win = at_least
   for shape in shapes {
     if @captures.count(capture => shape.allows(capture.pulses.size)) < to_win { continue }

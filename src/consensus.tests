@@ -106,10 +106,12 @@ fn most_agreeing(
   most
 }
 
-// Tries every group, in the shape that each of its members has in `shapes`. Returns how many
-// members the winner has by the rules in NOTES.md, and how many pulses it has to store.
-fn best_in_shapes(shapes: [Shape], presses: [List<Micros>], tolerance: Tolerance) -> (Int, Int) {
-  groups = shapes.sorted_by(shape => (shape.size(), shape.opening)).map(shape => {
+// Tries every group, in the shape that each of its members has in `shapes`, if any. Returns how
+// many members the winner has by the rules in NOTES.md, and how many pulses it has to store.
+fn best_in_shapes(shapes: [Shape?], presses: [List<Micros>], tolerance: Tolerance) -> (Int, Int) {
+  tried = shapes.filter_map(own => own).sorted_by(shape => (shape.size(), shape.opening))
+  if tried.is_empty() { return (0, 0) }
+  groups = tried.map(shape => {
     most_agreeing(shape, presses, shapes.map(own => own == shape), tolerance)
   })
 
@@ -135,11 +137,97 @@ fn best_in_shapes(shapes: [Shape], presses: [List<Micros>], tolerance: Tolerance
 
 fn one_round_longer(shape: Shape) -> Shape { Shape { ..shape, opening: shape.size() } }
 
+// The largest majority that agrees in the smallest shape whose repeat they each have by themselves.
+fn with_own_repeat(presses: [List<Micros>], tolerance: Tolerance) -> List<List<Micros>>? {
+  own = presses.map(pulses => find_shape(pulses, tolerance))
+  shapes = own.filter(shape => shape.repeat > 0).sorted_by(shape => (shape.size(), shape.opening))
+  everyone = List.filled_by(presses.size, at => at)
+  groups = List
+    .filled_by(1 << presses.size, chosen => everyone.filter(at => (chosen >> at) % 2 == 1))
+    .filter(group => 2 * group.size > presses.size)
+    .sorted_by(group => -group.size)
+  for is_longer in [false, true] {
+    for led in shapes {
+      shape = if is_longer { one_round_longer(led) } else { led }
+      found = groups.first_where(group => {
+        group.any(at => own[at] == led)
+          and group.all(at => own[at].repeat == led.repeat and rounds_heard(shape, presses[at]) > 0)
+          and agree_in(shape, group.map(at => presses[at]), tolerance)
+      })
+
+      if found is some(group) { return group.map(at => presses[at]) }
+    }
+  }
+
+  none
+}
+
+// In these tests, only a gap is as long as 10 ms.
+fn frames_of(pulses: [Micros]) -> List<List<Micros>> {
+  var frames: List<List<Micros>> = [[]]
+  for pulse in pulses {
+    if pulse >= 10_000 { frames.push([]) } else { frames[frames.size - 1].push(pulse) }
+  }
+
+  frames
+}
+
 fn best_of_every_group(presses: [List<Micros>], tolerance: Tolerance) -> (Int, Int) {
-  shapes = presses.map(pulses => find_shape(pulses, tolerance))
+  var shapes = presses.map(pulses => some(find_shape(pulses, tolerance)))
+  if with_own_repeat(presses, tolerance) is some(theirs) {
+    their_frames = theirs.flat_map(pulses => frames_of(pulses))
+    longest = theirs.flat_map(pulses => copy pulses).max() else 0
+    var holds = List<Shape?>()
+    for at, pulses in presses {
+      own = find_shape(pulses, tolerance)
+      is_hold = own.opening == 0
+        and rounds_heard(own, pulses) >= 3
+        and 2 * theirs.count(tap => tap.size == own.repeat - 1) > presses.size
+        and [1, 2].all(round => pulses[round * own.repeat - 1] > longest)
+      holds.push(if is_hold { own } else { none })
+
+      if own.repeat == 0 or own.repeat == 4 { continue }
+      is_slip = frames_of(pulses[own.opening..own.size() - 1]).all(frame => {
+        not their_frames.any(other => {
+          agree_in(Shape { opening: frame.size, repeat: 0 }, [frame, other], tolerance)
+        })
+      })
+
+      if is_slip { shapes[at] = none }
+    }
+
+    held = best_in_shapes(holds, presses, tolerance)
+    if 2 * held.0 > presses.size { return held }
+  }
+
   own = best_in_shapes(shapes, presses, tolerance)
-  longer = best_in_shapes(shapes.map(shape => one_round_longer(shape)), presses, tolerance)
+  longer = best_in_shapes(shapes.map(shape => one_round_longer(try shape)), presses, tolerance)
   if 2 * own.0 <= presses.size and longer.0 > own.0 { longer } else { own }
+}
+
+// Up to seven presses of a few frames: taps, longer holds, messages between pauses, and slips.
+fn mixed_presses(edit rng: random.Rng) -> List<List<Micros>> {
+  frames: List<List<Micros>> = [
+    [500, 500, 500, 500, 500, 20_000],
+    [500, 500, 1500, 500, 500, 20_000],
+    [2000, 500, 500, 20_000],
+    [200, 20_000],
+  ]
+  message = press(if rng.below(2) == 0 { [] } else { frames[1] }, frames[0], 1 + rng.below(3))
+  List.filled_by(1 + rng.below(7), _ => match rng.below(6) {
+    0 => press([], message + [20_000 + 20_000 * rng.below(2)], 2 + rng.below(3))
+    1 => press(message + [20_000], frames[rng.below(frames.size)], 1 + rng.below(5))
+    else => message
+  })
+}
+
+test "holds and slips are told apart as by trying every group" (seed: u64) {
+  var rng = random.new(seed)
+  for _ in 0..4 {
+    presses = mixed_presses(edit rng)
+    consensus = find_consensus(numbered(presses), 20) else panic("there's a capture")
+    expect (consensus.members.size, consensus.shape.size()) == best_of_every_group(presses, 20)
+  }
 }
 
 // Up to eight taps and holds of a tiny remote, with so much noise that only some pairs agree.

@@ -97,6 +97,22 @@ pub fn find_shape(pulses: [Micros], tolerance: Tolerance) -> Shape {
   best
 }
 
+// The frames that lie between those two places, each without its gap.
+pub fn frames_in(pulses: [Micros], start: Size, end: Size) -> List<List<Micros>> {
+  require start % 2 == 0, start < end <= pulses.size + 1
+
+  gap = shortest_gap(pulses)
+  var frames = List<List<Micros>>(), first = start
+  for off in start + 1..end by 2 {
+    if off == end - 1 or (gap is some(shortest) and pulses[off] >= shortest) {
+      frames.push(copy pulses[first..off])
+      first = off + 1
+    }
+  }
+
+  frames
+}
+
 // Returns how long an off has to be to end a frame, or none if no off is that long. The offs inside
 // most remotes' frames are under 6 ms, and a slower remote's are under three times its shortest.
 fn shortest_gap(pulses: [Micros]) -> Int? {
