@@ -764,3 +764,18 @@ test "a slip and a double press are strays, but a \"still held\" isn't" with sce
       """,
   )
 }
+
+test "a length that no multiple suits is split, and a multiple is stored once" with scenarios {
+  expect_report(
+    "a: 420 460 500 545 590\nb: 500 560 500\n",
+    """
+      #  button  accepted  opening  repeat  lengths  new bytes  new error  old bytes  old error
+      0  a         1 of 1        5       0        2         14      20.0%         14      16.0%
+      1  b         1 of 1        3       0        1         10      20.0%         10      10.8%
+
+      Warning: b shares lengths to save room.
+      Wrote 2 buttons in 25 of 1024 bytes. The old packer needs 25 bytes for 2.
+      """,
+    "--tick 200",
+  )
+}
