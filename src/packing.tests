@@ -316,6 +316,51 @@ test "a button whose bands can't be rounded shares lengths, and isn't refused" {
   expect rounded(pulses, 250) == ([1000, 1500], true)
 }
 
+// The multiples of the step that are within the tolerance of all of these pulses.
+fn multiples_for(pulses: [Micros], tick: Tick, tolerance: Tolerance) -> List<Micros> {
+  List<Micros>
+    .filled_by(2 * pulses[0] / tick + 1, at => (at + 1) * tick)
+    .filter(multiple => pulses.all(pulse => is_within(multiple, pulse, tolerance)))
+}
+
+// How many multiples it takes for each stored pulse to have one, or none if some pulse can't.
+fn fewest_multiples(stored: [Stored], tick: Tick, tolerance: Tolerance) -> Int? {
+  var left = stored.map(it => multiples_for(it.pulses, tick, tolerance)), count = 0
+  if left.any(choices => choices.is_empty()) { return none }
+  while left.map(choices => choices[choices.size - 1]).min() is some(needed) {
+    left.retain(choices => not choices.has(needed))
+    count += 1
+  }
+
+  count
+}
+
+// Presses of a button that has so many lengths that sixteen multiples may not be enough.
+fn rich_presses(edit rng: random.Rng) -> List<List<Micros>> {
+  lowest = 1000 + rng.below(1000)
+  [List<Micros>.filled_by(31 + 2 * rng.below(20), _ => lowest + rng.below(3 * lowest))]
+}
+
+test "a step is refused only if a stored pulse has no multiple, or 16 won't do" (seed: u64) {
+  var rng = random.new(seed)
+  for (tolerance, is_rich) in [(3, true), (4, true), (5, false), (10, false), (20, false)] {
+    text =
+      captures_text("a", if is_rich { rich_presses(edit rng) } else { crowded_presses(edit rng) })
+    tick = 10 + rng.below(if is_rich { 30 * tolerance } else { 12 * tolerance })
+    plain = pack(text, tolerance, 1024) catch :refused(_) { continue }
+    stored = bands_in(plain).flat_map(band => copy band)
+    can_be_held = fewest_multiples(stored, tick, tolerance) is some(count) and count <= 16
+    packing = pack(text, tolerance, 1024, tick: tick) catch :refused(_) {
+      expect not can_be_held
+      continue
+    }
+
+    expect compare(packing).rows[0].new.is_faithful(tolerance)
+    lengths = packing.captured()[0].button.code.lengths
+    expect Set.of(lengths).size == lengths.size
+  }
+}
+
 // Tries every multiple of the step, on the pulses that each of the button's lengths replays.
 fn best_multiples(button: Button, tick: Tick) -> List<Micros>? {
   var best = List<Micros>()
