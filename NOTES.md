@@ -5,13 +5,6 @@
   hold that's rejected for a late glitch, and a capture of just the lead-in. Both holds show the
   command, but a tap that sent it would leave only one capture accepted, against rule 5. So the tap is
   the lead-in, and the report names the stray. The other choice is to refuse the button.
-- **What if the nearest multiple of `--tick` is outside the tolerance?** Rule 1 outranks the ticket,
-  so the multiple on the length's other side is stored. If that's outside it too, the button is
-  refused, with exit code 1. No accepted capture is given up, and no length is split in two, to make
-  a multiple fit. At a step of 200 and 20%, 290 us is refused, since neither 200 nor 400 will do.
-- **Should a step that merges two bands have a warning of its own?** Rule 8 asks for a warning, and
-  the report keeps its form, so it's the one that says "shares lengths to save room". But it saves no
-  room: both lengths are still stored, and counted in the report.
 
 ## Rules that must always hold
 1. Every pulse that a button replays is within my tolerance of every capture that was accepted.
@@ -33,6 +26,8 @@
 11. In a file that's written with `--tick`, every length of every captured button is a multiple of
     the step.
 12. Without `--tick`, nothing is rounded: the file and the report are those of the lengths as learned.
+13. `--tick` refuses a button for want of a multiple only if some stored pulse has none, or it would
+    need more than 16.
 
 ## Other rules
 - The tolerance is a whole percentage. Two pulses differ "beyond twice the tolerance" if they differ
@@ -121,9 +116,15 @@
 - With `--tick`, a button is learned as without it, and then each length becomes the nearest multiple
   of the step that's within the tolerance of every accepted pulse that it replays. Halfway goes up. It's
   never 0, or more than the format holds. Kept buttons, blanks and the old packer aren't rounded.
-- A button whose bands can't be rounded shares lengths, with that warning. One whose shared lengths
-  can't be rounded keeps its bands, even if the file won't fit. It's refused if neither can be.
-- A button also gets that warning if two of its bands are rounded to the same length.
+- No accepted capture is given up to make a multiple fit. A length that no one multiple suits is split
+  into the two on its sides, with no warning. A stored pulse that both suit takes the one nearer to its
+  own average, and halfway goes up.
+- A button whose bands can't be rounded, or would take more than 16 multiples, shares lengths, with that
+  warning. If those would take more than 16 too, it gets as few multiples as the tolerance allows. One
+  whose shared lengths can't be rounded keeps its bands, even if the file won't fit. It's refused if
+  neither can be.
+- A multiple is stored once. A button also gets that warning if two of its bands come to share one,
+  whether or not they were split.
 - Captures are accepted or rejected by the rounded lengths, so a stray that they replay is accepted.
 - If rounding puts the round in a tap more than twice the tolerance from the repeat, a round is added
   to the opening, by the rules above. If it has taken in more than one, its lengths can't be rounded.

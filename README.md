@@ -55,9 +55,12 @@ That stores 600, 300 and 1,200 us, and `new error` is theirs. The old packer's l
 and nor are the kept buttons and blanks of a `--base`.
 
 The tolerance still holds. If the nearest multiple is too far from an accepted capture, or too long for
-the format, the one on the other side is stored. If neither will do, the button shares lengths, or if
-that doesn't help, the run exits with 1 and names the length. A button whose bands are rounded to the
-same length gets the warning that it shares lengths.
+the format, the one on the other side is stored. If neither suits all of the length's pulses, it's split
+into both, with no warning, so `420 460 500 545 590` at a step of 200 is stored as 400s and 600s. The
+run exits with 1 if some stored pulse has no multiple at all, or the button would need more than 16.
+
+Each multiple is stored once. A button whose bands are rounded to the same one gets the warning that it
+shares lengths.
 
 ## Changing a file that you already have
 - `--base OLD` starts from the button file OLD, from either packer. `--out` may be OLD.
@@ -175,8 +178,10 @@ These are each proved of one step, and only tested from end to end:
   playable.
 - A file is only left too large for the memory once every captured button is as small as its shared
   lengths make it. That those are the fewest lengths is only tested.
-- A length is rounded to the nearest multiple that the tolerance allows, and halfway goes up. A step of
-  1 changes nothing.
+- If one multiple suits a whole length, the nearest such is found, and halfway goes up. A step of 1
+  changes nothing.
+- Rounding stores no multiple twice, and only says that a length has no multiple if one of the button's
+  stored pulses has none.
 
 The proofs stop there. They don't say:
 - That good captures are ever packed, or what the report prints.
@@ -206,8 +211,8 @@ The proofs stop there. They don't say:
   with bands that are worked out from the accepted captures, and with every set of small lengths.
 - That buttons give up their bands last first, only until the file fits, and each with a warning.
 - That the lengths saved with `--tick` are the best multiples for those saved without it, that a button
-  is only refused for its lengths if some length has none, and that merged bands get a warning. That's
-  compared with trying every multiple.
+  is only refused for them if a stored pulse has none or no 16 would do, and that merged bands get a
+  warning. That's compared with trying every multiple.
 - That the majority which has most of the first round is found, and accepted, when others were cut off.
 - Which lines are refused as malformed, including joined lines and names that look the same, and the
   exit codes.

@@ -2,7 +2,7 @@
 // captures are accepted is decided here, by comparing each one with that code.
 import ./codes { Code, Mismatch, max_pulses }
 import ./consensus { Consensus, find_consensus, find_consensus_in, windows_of }
-import ./grouping { group, group_by_band, mixes_bands }
+import ./grouping { TooManyLengths, group, group_by_band, mixes_bands }
 import ./pulses { Capture, Tolerance }
 import ./shapes { Shape, find_shape, shows_shape, shows_split_within }
 import ./ticks { NoMultiple, Tick, is_rounded, round_lengths }
@@ -94,8 +94,9 @@ pub fn Button.with_lengths_apart(self, captures: [Capture]) -> Button? {
   if is_settled { button } else { button.with_lengths_apart(captures) }
 }
 
-// The same button, with each length rounded to a multiple of the step.
-pub fn Button.rounded(self, captures: [Capture], tick: Tick) -> Button {
+// The same button, with each length rounded to a multiple of the step, or split into two. One that
+// already shares lengths may be grouped afresh, if that gives it too many.
+pub fn Button.rounded(self, captures: [Capture], tick: Tick, is_shared: Bool = false) -> Button {
   proved require @divides(captures)
   claim if succeeds { result.tolerance == @tolerance and result.divides(captures) }
   claim if succeeds { is_rounded(result.code, tick) }
@@ -103,7 +104,12 @@ pub fn Button.rounded(self, captures: [Capture], tick: Tick) -> Button {
 
   if @code.lengths.all(length => length % tick == 0) { return self }
   windows = windows_of(@code.shape, @accepted, @tolerance)
-  code = round_lengths(@code, windows, tick) catch e { fail Refusal.no_multiple(e) }
+  code = round_lengths(@code, windows, tick, may_regroup: is_shared) catch e {
+    match e {
+      NoMultiple(missing) => fail Refusal.no_multiple(missing)
+      TooManyLengths(many) => fail Refusal.too_many_lengths(many.needed)
+    }
+  }
 
   // The rounded lengths still replay every accepted capture, so the shape keeps its evidence.
   prove every capture in @accepted { code.replays(capture, @tolerance) }
@@ -321,6 +327,7 @@ fn opening_most_have(code: Code, captures: [Capture], tolerance: Tolerance) -> S
 
 fn joined(code: Code, captures: [Capture], tolerance: Tolerance) -> Code {
   require code.shape.opening > 0
+  claim if succeeds { result.lengths == code.lengths }
   claim if succeeds and is_split_from(code, captures, tolerance) {
     is_shaped_from(result, captures, tolerance)
   }

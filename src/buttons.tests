@@ -405,6 +405,12 @@ test "no accepted capture is given up for the sake of a multiple" {
   })
 }
 
+test "rounding splits a length, and keeps every capture" {
+  button = rounded_apart([[420, 460, 500, 545, 590], [430, 470, 490, 555, 580]], 200)
+  expect List.filled_by(5, at => button.code.pulse(at) else 0) == [400, 400, 400, 600, 600]
+  expect button.accepted.size == 2
+}
+
 test "a stray that only the rounded lengths replay is accepted" {
   presses = [1000, 1000, 790].map(first => after_lead_in(flashes(first, 1300, 3)))
   expect apart(presses)?.accepted.size == 2

@@ -38,7 +38,7 @@ pub type Problem =
   | no_room(NoRoom)
 
 // A button with as few lengths as possible, and with a length for each band if it can have that.
-// Rounding may still have made two of those equal.
+// Rounding may still have made two of those into one.
 data Learned { name: Text, shared: Button, apart: Button?, are_bands_merged: Bool = false }
 
 pub fn pack(
@@ -151,15 +151,21 @@ fn learn_both_ways(name: Str, captures: [Capture], tolerance: Tolerance, tick: T
   }
 
   exact = learn(captures, tolerance)
-  exact_apart = exact.with_lengths_apart(captures)
-    else return Learned { name, shared: exact.rounded(captures, tick), apart: none }
+  exact_apart = exact.with_lengths_apart(captures) else return Learned {
+    name,
+    shared: exact.rounded(captures, tick, is_shared: true),
+    apart: none,
+  }
 
   apart = exact_apart.rounded(captures, tick) catch refusal {
-    shared = exact.rounded(captures, tick) catch _ { fail refusal }
+    shared = exact.rounded(captures, tick, is_shared: true) catch shared_refusal {
+      fail if refusal is :too_many_lengths(_) { shared_refusal } else { refusal }
+    }
+
     return Learned { name, shared, apart: none }
   }
 
-  shared = exact.rounded(captures, tick) catch _ { apart }
+  shared = exact.rounded(captures, tick, is_shared: true) catch _ { apart }
   are_bands_merged = apart.code != exact_apart.code and apart.mixes_bands()
   Learned { name, shared, apart, are_bands_merged }
 }

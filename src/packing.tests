@@ -147,11 +147,10 @@ fn Stored.is_above(self, other: Stored, percent: Int) -> Bool {
   100 * @pulses.sum() * other.pulses.size > percent * other.pulses.sum() * @pulses.size
 }
 
-// The bands that NOTES.md describes, of what the file really stores for its first button.
-fn bands_in(packing: Packing) -> List<List<Stored>> {
-  button = packing.captured()[0].button
+// What the expander sends for each of the button's places that an accepted capture reaches.
+fn stored_for(button: Button, file: [u8]) -> List<Stored> {
   shape = button.code.shape
-  sent = Legacy.expand(packing.file, 0, 1)[..shape.size()]
+  sent = Legacy.expand(file, 0, 1)[..shape.size()]
   var stored = sent.map(pulse => Stored { pulses: [], sent: Int(pulse).abs() })
   for capture in button.accepted {
     var place = 0
@@ -161,7 +160,12 @@ fn bands_in(packing: Packing) -> List<List<Stored>> {
     }
   }
 
-  stored.retain(it => not it.pulses.is_empty())
+  stored.filter(it => not it.pulses.is_empty())
+}
+
+// The bands that NOTES.md describes, of what the file really stores for its first button.
+fn bands_in(packing: Packing) -> List<List<Stored>> {
+  var stored = stored_for(packing.captured()[0].button, packing.file)
   stored.sort_with((one, other) => other.is_above(one, 100))
   var bands = List<List<Stored>>()
   for at, it in stored {
@@ -297,23 +301,52 @@ fn rounded(pulses: Str, tick: Tick, memory: Size = 1024) -> (List<Micros>, Bool)
   (named.button.code.lengths, named.shares_lengths)
 }
 
-test "bands that are rounded to one length get a warning" {
+test "bands that are rounded to one length get a warning, and it's stored once" {
   expect rounded("560 640 560", 50) == ([550, 650], false)
-  expect rounded("560 640 560", 100) == ([600, 600], true)
-  expect rounded("560 640 560", 100, memory: 13) == ([600], true)
+  expect rounded("560 640 560", 100) == ([600], true)
 }
 
-test "a button that can't be rounded with shared lengths keeps its bands" {
+test "a button keeps its bands if its shared length would be split into as many" {
   expect rounded("444 611 444", 1, memory: 13) == ([500], true)
   expect rounded("444 611 444", 200) == ([400, 600], false)
   expect rounded("444 611 444", 200, memory: 13) fails :no_room(:too_many_bytes(14))
 }
 
-test "a button whose bands can't be rounded shares lengths, and isn't refused" {
+test "a band that no one multiple suits is split, with no warning unless that merges bands" {
   // The middle five are one band, whose length has to be from 1,160 to 1,200 us.
   pulses = "850 1000 1100 1200 1320 1450 1800"
   expect rounded(pulses, 1) == ([850, 1200, 1800], false)
-  expect rounded(pulses, 250) == ([1000, 1500], true)
+  expect rounded(pulses, 250) == ([750, 1000, 1250, 1750], false)
+  expect rounded(pulses, 500) == ([1000, 1500, 2000], true)
+  expect rounded(pulses, 250, memory: 16) == ([1000, 1500], true)
+}
+
+test "NEC's captures are packed at a step of 100, though a receiver stretches their ons" (
+  command: u8,
+  seed: u64,
+) {
+  var rng = random.new(seed)
+  presses = List.filled_by(3, rounds => {
+    clean = nec(command, 2 * rounds)
+    List<Micros>.filled_by(clean.size, at => clean[at] + 40 - 80 * (at % 2) + rng.below(101) - 50)
+  })
+
+  named = pack(captures_text("a", presses), 20, 1024, tick: 100).captured()[0]
+  expect named.button.accepted.size == 3
+}
+
+// At 1%, the two pulses of each pair share a length, but no multiple of 100 us.
+fn after_pairs(count: Size, last: Micros) -> Button {
+  pulses = List.filled_by(count, pair => 5000 + 400 * pair).flat_map(low => [low + 5, low + 95])
+  line = "a: " + (pulses + [last]).map(pulse => "{pulse}").join(" ")
+  pack(line, 1, 1024, tick: 100).captured()[0].button
+}
+
+test "a button that splitting leaves too many lengths is only refused if it needs over 16" {
+  // The last pulse is nearest to 5,200 us, but can do with the first pair's 5,100.
+  expect after_pairs(7, 5150).code.pulse(14) == 5200
+  expect after_pairs(8, 5150).code.pulse(16) == 5100
+  expect after_pairs(8, 5200) fails :refused([Refused { refusal: :too_many_lengths(17), .. }])
 }
 
 // The multiples of the step that are within the tolerance of all of these pulses.
@@ -348,7 +381,7 @@ test "a step is refused only if a stored pulse has no multiple, or 16 won't do" 
       captures_text("a", if is_rich { rich_presses(edit rng) } else { crowded_presses(edit rng) })
     tick = 10 + rng.below(if is_rich { 30 * tolerance } else { 12 * tolerance })
     plain = pack(text, tolerance, 1024) catch :refused(_) { continue }
-    stored = bands_in(plain).flat_map(band => copy band)
+    stored = stored_for(plain.captured()[0].button, plain.file)
     can_be_held = fewest_multiples(stored, tick, tolerance) is some(count) and count <= 16
     packing = pack(text, tolerance, 1024, tick: tick) catch :refused(_) {
       expect not can_be_held
@@ -361,24 +394,23 @@ test "a step is refused only if a stored pulse has no multiple, or 16 won't do" 
   }
 }
 
-// Tries every multiple of the step, on the pulses that each of the button's lengths replays.
+// What the button should send for each place, found by trying every multiple of the step on the
+// pulses that each of its lengths replays. Returns none if that fails, or takes more than 16.
 fn best_multiples(button: Button, tick: Tick) -> List<Micros>? {
+  stored = stored_for(button, [1] + record(button.code))
   var best = List<Micros>()
-  for length in button.code.lengths {
-    var pulses = List<Micros>()
-    for capture in button.accepted {
-      for at, pulse in capture.pulses {
-        if button.code.pulse(at) == length { pulses.push(pulse) }
-      }
-    }
-
-    allowed = List<Micros>
-      .filled_by(2 * length / tick + 2, at => (at + 1) * tick)
-      .filter(multiple => pulses.all(pulse => is_within(multiple, pulse, button.tolerance)))
-    best.push(try allowed.min_by(multiple => ((multiple - length).abs(), -multiple)))
+  for it in stored {
+    (length, average) = (it.sent, (it.pulses.sum() + it.pulses.size / 2) / it.pulses.size)
+    sharing = stored.filter(other => other.sent == length).flat_map(other => copy other.pulses)
+    for_all = multiples_for(sharing, tick, button.tolerance)
+      .min_by(multiple => ((multiple - length).abs(), -multiple))
+    for_one = multiples_for(it.pulses, tick, button.tolerance)
+      .filter(multiple => (multiple - length).abs() < tick)
+      .min_by(multiple => ((multiple - average).abs(), -multiple))
+    best.push(try (for_all else for_one))
   }
 
-  best
+  if Set.of(best).size <= 16 { best } else { none }
 }
 
 test "each length is the best multiple for the one that it has without a step" (seed: u64) {
@@ -389,15 +421,20 @@ test "each length is the best multiple for the one that it has without a step" (
     tick = 10 + rng.below(8 * tolerance)
     plain = (pack(text, tolerance, 1024) catch :refused(_) { continue }).captured()[0]
     own = best_multiples(plain.button, tick)
-    lengths = own else best_multiples(learn(numbered(presses), tolerance), tick)
-    if lengths is none {
-      expect pack(text, tolerance, 1024, tick: tick) fails :refused(_)
+    shared = learn(numbered(presses), tolerance)
+    best = own else best_multiples(shared, tick) else {
+      // If it only takes too many, the test above says whether it may be refused.
+      if fewest_multiples(stored_for(shared, [1] + record(shared.code)), tick, tolerance) is none {
+        expect pack(text, tolerance, 1024, tick: tick) fails :refused(_)
+      }
+
       continue
     }
 
     packing = pack(text, tolerance, 1024, tick: tick)
     named = packing.captured()[0]
-    expect lengths == named.button.code.lengths
+    expect Legacy.expand(packing.file, 0, 1)[..best.size].map(pulse => Int(pulse).abs()) == best
+    expect named.button.code.lengths.size == Set.of(best).size
     expect compare(packing).rows[0].new.is_faithful(tolerance)
 
     sent = bands_in(packing).map(band => Set.of(band.map(it => it.sent)))

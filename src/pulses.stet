@@ -40,6 +40,18 @@ pub fn Window.shared_with(self, other: Window) -> Window? {
   Window { low, high, total: @total + other.total, count: @count + other.count }
 }
 
+// The window from its first multiple of the step to its last, or none if it has no multiple.
+pub fn Window.in_steps(self, step: Int) -> Window? {
+  require 1 <= step <= max_micros
+  claim if result is some(narrower) { @low <= narrower.low and narrower.high <= @high }
+  claim every length: Micros {
+    if @has(length) and length % step == 0 { result is some(narrower) and narrower.has(length) }
+  }
+
+  (low, high) = (@low.round_up(step), @high - @high % step)
+  if low > high { none } else { Window { ..self, low, high } }
+}
+
 // Whether this window's average is more than `percent` above the other's. Neither is rounded.
 pub fn Window.is_above(self, other: Window, percent: u8 = 0) -> Bool {
   100 * i128(@total) * other.count > (100 + i128(percent)) * other.total * @count

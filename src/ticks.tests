@@ -55,5 +55,19 @@ test "each of a code's lengths answers only to its own pulses" {
   code = Code { shape, lengths: [560, 1690], references: [0, 1, 0] }
   windows = [Window(600, 20), Window(1690, 20), Window(490, 20)]
   expect round_lengths(code, windows, 100) == Code { ..code, lengths: [500, 1700] }
-  expect round_lengths(code, windows, 200) fails NoMultiple { length: 560, tick: 200 }
+  expect round_lengths(code, windows, 200)
+    == Code { shape, lengths: [600, 400, 1600], references: [0, 2, 1] }
+  expect round_lengths(code, windows, 400) fails NoMultiple { length: 560, tick: 400 }
+}
+
+test "if a length is split, a pulse that suits both multiples gets the nearer, or the one above" {
+  pulses: List<Micros> = [420, 499, 500, 590, 490]
+  code = Code {
+    shape: Shape { opening: 5, repeat: 0 },
+    lengths: [500],
+    references: [0, 0, 0, 0, 0],
+  }
+
+  split = round_lengths(code, pulses.map(pulse => Window(pulse, 25)), 200)
+  expect split.references.map(reference => split.lengths[reference]) == [400, 400, 600, 600, 400]
 }
