@@ -779,3 +779,11 @@ test "a length that no multiple suits is split, and a multiple is stored once" w
     "--tick 200",
   )
 }
+
+test "a second --base is refused, and the first keeps its buttons" with scenarios {
+  with_base("# nothing new\n", () => {
+    write_file("other", file_of([lamp_record]))
+    expect_refusal("in --base old --base other --out old", 2, "--base was given twice (see --help)")
+    expect read_file_bytes("old") == file_of(old_records)
+  })
+}
