@@ -787,3 +787,23 @@ test "a second --base is refused, and the first keeps its buttons" with scenario
     expect read_file_bytes("old") == file_of(old_records)
   })
 }
+
+test "however a command line names two bases, nothing is written" with scenarios {
+  bases =
+    "{each("--base old", "--base=old")} {each("--base other", "--base=old", "--base missing")}"
+  arguments =
+    each("in -o out {bases}", "{bases} in -o old --clear 0", "in -t 5 -t 9 {bases} -o old")
+  with_base("lamp: 900 300 900\n", () => {
+    write_file("other", file_of([lamp_record]))
+    expect_refusal(arguments, 2, "--base was given twice (see --help)")
+    expect read_file_bytes("old") == file_of(old_records)
+  })
+}
+
+test "of any other option that's repeated, the last counts" with scenarios {
+  with_tool(() => {
+    expect run_command("in -o first -t 0 -m 1 --tick 1000 -o out -t 20 -m 99 --tick 1").exit_code
+      == 0
+    expect read_file_bytes("out") == pack(two_buttons, 20, 99).file and read_file("first") is none
+  })
+}
