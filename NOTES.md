@@ -37,6 +37,8 @@
 - The file has no least number of rounds for a tap. That's left to how long the controller holds it.
 - A captured button takes the number that `--replace` gives it. The others follow the last button of
   `--base`, or start at 0, in the order that they're first named. If one is refused, nothing is written.
+- A second `--base` is refused even if it names the same file. Of a repeated `--out`, `--tolerance`,
+  `--memory` or `--tick`, the last counts.
 - The NAME of `--replace` has to match exactly, and isn't trimmed.
 - A kept button only has to be playable. It may have what this packer never writes, such as an odd
   opening before a repeat, an unused length of 0, padding that isn't 0 or over 65,535 pulses in all.

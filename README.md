@@ -63,7 +63,8 @@ Each multiple is stored once. A button whose bands are rounded to the same one g
 shares lengths.
 
 ## Changing a file that you already have
-- `--base OLD` starts from the button file OLD, from either packer. `--out` may be OLD.
+- `--base OLD` starts from the button file OLD, from either packer. `--out` may be OLD. Files can't be
+  merged, so a second `--base` is a wrong option.
 - `--replace N=NAME` puts the captured button NAME at OLD's number N.
 - `--clear N` makes that button a blank, which is one 1 us flash in nine bytes, until it's replaced.
 
@@ -218,7 +219,8 @@ The proofs stop there. They don't say:
   exit codes.
 - The report, including that it names every stray and why, warns of buttons that look alike or are
   stored twice, and stays out of the button file.
-- Which uses of `--replace` and `--clear` are refused, and that every other update goes through.
+- That a second `--base` is refused, which uses of `--replace` and `--clear` are, and that every other
+  update goes through.
 - The C code, and that it reads the file as src/controller.stet says.
 - That a failure or a power cut during the save leaves the old file or the new one.
 - That an update whose save fails leaves the files as they were, and that of two updates at once,

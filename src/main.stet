@@ -200,8 +200,24 @@ fn complain(exit_code: u8, messages: [Text]) -> u8 {
   exit_code
 }
 
+// std/cli keeps the last of a repeated option. It can only refuse that for all of them, and it
+// would offer a List as repeatable in --help. It has already refused "--base" as another's value.
+fn has_second_base() -> Bool {
+  var count = 0
+  for argument in Env.args() {
+    if argument == "--" { break }
+    if argument == "--base" or argument.starts_with("--base=") { count += 1 }
+  }
+
+  count > 1
+}
+
 fn main() -> u8 {
   options = cli.read<Options>("irpack") catch e { return cli.report(e) }
+  if has_second_base() {
+    return cli.report(cli.invalid("irpack", "--base was given twice"))
+  }
+
   run(options) catch failure {
     return match failure {
       :not_packed(messages) => complain(1, messages)

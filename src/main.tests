@@ -800,6 +800,14 @@ test "however a command line names two bases, nothing is written" with scenarios
   })
 }
 
+test "a file that's called --base isn't a second one" with scenarios {
+  with_base("", () => {
+    write_file("--base", "lamp: 900 300 900\n")
+    expect run_command("--base old --out=--base=new -- --base").exit_code == 0
+    expect read_file_bytes("--base=new") == file_of(old_records + [lamp_record])
+  })
+}
+
 test "of any other option that's repeated, the last counts" with scenarios {
   with_tool(() => {
     expect run_command("in -o first -t 0 -m 1 --tick 1000 -o out -t 20 -m 99 --tick 1").exit_code
