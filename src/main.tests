@@ -815,3 +815,12 @@ test "of any other option that's repeated, the last counts" with scenarios {
     expect read_file_bytes("out") == pack(two_buttons, 20, 99).file and read_file("first") is none
   })
 }
+
+test "the report's numbers have no commas" with scenarios {
+  expect_report("long:" + " 500".repeat(2001), """
+    #  button  accepted  opening  repeat  lengths  new bytes  new error  old bytes  old error
+    0  long      1 of 1     2001       0        1       1009       0.0%       1009       0.0%
+
+    Wrote 1 button in 1010 of 1024 bytes. The old packer needs 1010 bytes for 1.
+    """)
+}
