@@ -55,7 +55,12 @@ pub fn summary(packing: Packing, comparison: Comparison, memory: Size) -> Text {
   if captured.is_empty() { return text + "\n" }
 
   old_count = comparison.rows.count(row => row.old_result is :packed(_, _))
-  old_bytes = comparison.old_file_size.with_noun("byte", "bytes")
+  old_bytes = if comparison.old_file_size == 1 {
+    "1 byte"
+  } else {
+    "{comparison.old_file_size} bytes"
+  }
+
   text + " The old packer needs {old_bytes} for {old_count}.\n"
 }
 
