@@ -178,7 +178,7 @@ These are each proved of one step, and only tested from end to end:
 - OLD counts as whole just if it ends with its last record, and a button can be kept just if it's
   playable.
 - A file is only left too large for the memory once every captured button is as small as its shared
-  lengths make it. That those are the fewest lengths is only tested.
+  lengths make it. That those are the fewest lengths, unless `--tick` splits one, is only tested.
 - If one multiple suits a whole length, the nearest such is found, and halfway goes up. A step of 1
   changes nothing.
 - Rounding stores no multiple twice, and only says that a length has no multiple if one of the button's
