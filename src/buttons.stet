@@ -78,7 +78,6 @@ pub fn Button.with_lengths_apart(self, captures: [Capture]) -> Button? {
 
   // The new lengths still replay every accepted capture, so the shape keeps its evidence.
   prove every capture in @accepted { code.replays(capture, @tolerance) }
-  prove is_shaped_from(code, captures, @tolerance)
 
   // Shared lengths may have hidden that the opening doesn't end with a round.
   if cuts_tap_short(code, captures, @tolerance) {

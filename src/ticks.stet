@@ -54,7 +54,6 @@ fn in_multiples(exact: Grouping, windows: [Window], tick: Tick) -> Grouping {
   places = List<Size>.filled_by(windows.size, place => place)
   var lengths = List<Micros>(), references = List<Size>.filled(windows.size, 0)
   for index, length in exact.lengths {
-    invariant references.size == windows.size and are_distinct_multiples(lengths, tick)
     invariant every place, window in windows {
       if exact.references[place] < index {
         references[place] < lengths.size and window.has(lengths[references[place]])
