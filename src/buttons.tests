@@ -1,7 +1,8 @@
 import random
 import ./pulses { Micros }
 import ./remotes {
-  at_speed, dish, jvc_frame, nec, nec_frame, noisy, numbered, press, random_frame, sony, sony_frame,
+  at_speed, dish, frame_with, jvc_frame, nec, nec_frame, noisy, numbered, press, random_frame, sony,
+  sony_frame,
 }
 import ./shapes { Shape }
 
@@ -416,10 +417,6 @@ test "a stray that only the rounded lengths replay is accepted" {
   expect apart(presses)?.accepted.size == 2
   button = rounded_apart(presses, 235)
   expect button.accepted.size == 3 and button.code.pulse(2) == 940
-}
-
-fn frame_with(first: Micros, second: Micros) -> List<Micros> {
-  [first, 600, second, 600, 600, 30_000]
 }
 
 test "a round joins the opening if rounding makes the tap unlike the repeat" {

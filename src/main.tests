@@ -5,7 +5,7 @@ import server/scenarios {
 }
 import ./pulses { Micros }
 import ./records { blank, file_of, raw_record }
-import ./remotes { at_speed, captures_text, nec_frame, press }
+import ./remotes { at_speed, captures_text, frame_with, nec_frame, press }
 
 const two_buttons = """
   power: +9100 -4400 +540 -40000 +2400 -600 +600 -25000 +2400 -600 +600
@@ -823,4 +823,110 @@ test "the report's numbers have no commas" with scenarios {
 
     Wrote 1 button in 1010 of 1024 bytes. The old packer needs 1010 bytes for 1.
     """)
+}
+
+test "a name may have a colon, and a last off doesn't count" with scenarios {
+  expect_report(
+    "16:9: +900 -300 +900 -40000\n16:9: +900 -300 +900 -300 +900\n16:9: 940 320 940\n",
+    """
+      #  button  accepted  opening  repeat  lengths  new bytes  new error  old bytes  old error
+      0  16:9      2 of 3        3       0        2         13       3.4%         13       6.3%
+
+      Rejected line 2 (16:9): it goes on after the other captures end.
+      Wrote 1 button in 14 of 1024 bytes. The old packer needs 14 bytes for 1.
+      """,
+  )
+}
+
+test "two captures that disagree write no file" with scenarios {
+  with_tool(() => {
+    write_file("in", "power: 900 300 900\npower: 900 900 300\n")
+    advice = "add more, or raise --tolerance"
+    expect_refusal("in -o new", 1, "power: no more than 1 of 2 captures agree; {advice}")
+    expect read_file("new") is none
+  })
+}
+
+test "a tap gets a round that only its bands tell from the opening" with scenarios {
+  hold = press([167, 444, 167, 444, 167, 30_000], [167, 778, 167, 611, 167, 30_000], 3)
+  expect_report(captures_text("ok", [hold]), """
+    #  button  accepted  opening  repeat  lengths  new bytes  new error  old bytes  old error
+    0  ok        1 of 1       12       6        5         29       0.0%         26       0.0%
+
+    Wrote 1 button in 30 of 1024 bytes. The old packer needs 27 bytes for 1.
+    """)
+}
+
+test "a tap gets a round that only rounding tells from the opening" with scenarios {
+  hold = press([9000, 4500] + frame_with(1000, 600), frame_with(1450, 600), 3)
+  expect_report(
+    captures_text("fan", [hold, hold, copy hold[..7]]),
+    """
+      #  button  accepted  opening  repeat  lengths  new bytes  new error  old bytes  old error
+      0  fan       2 of 3       14       6        6         33      10.0%         30       0.0%
+
+      Rejected line 3 (fan): it ends too soon.
+      Wrote 1 button in 34 of 1024 bytes. The old packer needs 31 bytes for 1.
+      """,
+    "--tick 300",
+  )
+}
+
+test "a button shares lengths if rounding its bands would cut its tap short" with scenarios {
+  presses = [
+    press(frame_with(4000, 1000) + frame_with(5800, 1000), frame_with(5800, 1450), 3),
+    press(frame_with(3000, 1000) + frame_with(4450, 1000), frame_with(4450, 1450), 1),
+  ]
+  expect_report(
+    captures_text("fan", presses),
+    """
+      #  button  accepted  opening  repeat  lengths  new bytes  new error  old bytes    old error
+      0  fan       2 of 2       12       6        5         29      20.0%         32  over, 33.4%
+
+      Warning: fan shares lengths to save room.
+      Wrote 1 button in 30 of 1024 bytes. The old packer needs 33 bytes for 1.
+      """,
+    "--tick 300",
+  )
+}
+
+test "a button's shared lengths are rounded too, if the file won't fit" with scenarios {
+  expect_report(
+    "dim: 850 1000 1100 1200 1320 1450 1800\n",
+    """
+      #  button  accepted  opening  repeat  lengths  new bytes  new error  old bytes  old error
+      0  dim       1 of 1        7       0        2         15      17.7%         18      19.5%
+
+      Warning: dim shares lengths to save room.
+      Wrote 1 button in 16 of 16 bytes. The old packer needs 19 bytes for 1.
+      """,
+    "--tick 250 --memory 16",
+  )
+}
+
+test "a button that would be split into 17 multiples is grouped afresh" with scenarios {
+  expect_report(
+    "rich: 5005 5095 5405 5495 5805 5895 6205 6295 6605 6695 7005 7095 7405 7495 7805 7895 5150\n",
+    """
+      #  button  accepted  opening  repeat  lengths  new bytes  new error  old bytes         old error
+      0  rich      1 of 1       17       0       16         62       1.0%          -  too many lengths
+
+      Warning: rich shares lengths to save room.
+      Wrote 1 button in 63 of 1024 bytes. The old packer needs 1 byte for 0.
+      """,
+    "--tolerance 1 --tick 100",
+  )
+}
+
+test "a pulse that has no multiple writes no file" with scenarios {
+  with_tool(() => {
+    write_file("in", "lamp: 600 290 600\n")
+    expect_refusal(
+      "in -o new --tick 200",
+      1,
+      "lamp: no multiple of 200 us is near enough to its pulses of about 290 us; "
+        + "lower --tick, or raise --tolerance",
+    )
+    expect read_file("new") is none
+  })
 }

@@ -73,6 +73,11 @@ pub fn random_frame(header: Micros, edit rng: random.Rng) -> List<Micros> {
   frame + [500, 30_000]
 }
 
+// A frame of three flashes, of which only the last is always the same.
+pub fn frame_with(first: Micros, second: Micros) -> List<Micros> {
+  [first, 600, second, 600, 600, 30_000]
+}
+
 // What a receiver hears, which stops at the last on.
 pub fn press(opening: [Micros], repeat: [Micros], rounds: Int) -> List<Micros> {
   var pulses = copy opening
