@@ -4,7 +4,7 @@ import ./codes { Code, Mismatch, max_pulses }
 import ./consensus { Consensus, find_consensus, find_consensus_in, windows_of }
 import ./grouping { TooManyLengths, group, group_by_band, mixes_bands }
 import ./pulses { Capture, Tolerance }
-import ./shapes { Shape, find_shape, shows_shape, shows_split_within }
+import ./shapes { Shape, find_shape, shows_shape }
 import ./ticks { NoMultiple, Tick, is_rounded, round_lengths }
 
 pub data Stray { capture: Capture, mismatch: Mismatch }
@@ -22,16 +22,16 @@ pub type Button {
   // the last round, if some of a round has joined an opening that was already one longer.
   claim any capture in @accepted {
     capture.pulses.size >= @code.shape.size() - 1
-      or shows_split_within(
+      or shows_shape(
         capture.pulses,
         @code.shape.opening - @code.shape.repeat,
         @code.shape.repeat,
-        @code.shape.repeat,
+        :up_to_one_round,
       )
   }
   // Nor is the repeat.
   claim any capture in @accepted {
-    shows_shape(capture.pulses, @code.shape.opening, @code.shape.repeat)
+    shows_shape(capture.pulses, @code.shape.opening, @code.shape.repeat, :up_to_two_rounds)
   }
   // A tap only leaves out what may be the command if no majority was heard to send any more.
   claim if @code.may_hide_command(@tolerance) {
@@ -116,7 +116,7 @@ pub fn Button.rounded(self, captures: [Capture], tick: Tick, is_shared: Bool = f
   // Rounding may have pulled the end of the opening apart from the round that it stood for.
   if cuts_tap_short(code, captures, @tolerance) {
     if not @may_take_in_a_round() { fail Refusal.rounding_hides_command }
-    prove is_split_from(code, captures, @tolerance)
+    prove code.is_shown_by(captures, @tolerance, :up_to_one_round)
     longer = joined(code, captures, @tolerance)
     return judge(longer, captures, @tolerance, capture => @agreed_with(capture))
   }
@@ -133,9 +133,7 @@ pub fn Button.mixes_bands(self) -> Bool {
 fn Button.may_take_in_a_round(self) -> Bool {
   claim if result {
     any capture in @accepted {
-      shows_split_within(
-        capture.pulses, @code.shape.opening, @code.shape.repeat, @code.shape.repeat,
-      )
+      shows_shape(capture.pulses, @code.shape.opening, @code.shape.repeat, :up_to_one_round)
     }
   }
 
@@ -158,7 +156,7 @@ fn judge(
   tolerance: Tolerance,
   agreed_before: fn(Capture) -> Bool,
 ) -> Button {
-  proved require is_shaped_from(code, captures, tolerance)
+  proved require code.is_shown_by(captures, tolerance, :up_to_two_rounds)
   proved require not cuts_tap_short(code, captures, tolerance)
   claim result.code == old code and result.tolerance == tolerance and result.divides(captures)
   claim every capture in captures {
@@ -198,26 +196,8 @@ pub fn Button.passes_for(self, other: Button) -> Bool {
   other.accepted.all(capture => @code.mismatch(capture, @tolerance) is none)
 }
 
-// The code replays a capture that's evidence for its opening and its repeat.
-spec fn is_split_from(code: Code, captures: [Capture], tolerance: Tolerance) -> Bool {
-  any capture in captures {
-    code.replays(capture, tolerance)
-      and shows_split_within(
-        capture.pulses, code.shape.opening, code.shape.repeat, code.shape.repeat,
-      )
-  }
-}
-
-// The same, if its opening may have taken in up to a round since.
-spec fn is_shaped_from(code: Code, captures: [Capture], tolerance: Tolerance) -> Bool {
-  any capture in captures {
-    code.replays(capture, tolerance)
-      and shows_shape(capture.pulses, code.shape.opening, code.shape.repeat)
-  }
-}
-
 fn propose(captures: [Capture], tolerance: Tolerance) -> Code {
-  claim if succeeds { is_split_from(result, captures, tolerance) }
+  claim if succeeds { result.is_shown_by(captures, tolerance, :up_to_one_round) }
 
   half = captures.size / 2
   at_least = if captures.size <= max_counted_captures { 1 } else { half + 1 }
@@ -237,8 +217,8 @@ fn code_for(consensus: Consensus) -> Code {
 // The controller sends only the opening for a tap, and that may be just a lead-in that all of the
 // remote's buttons share. So as much of a round is added to it as most captures have.
 fn with_whole_tap(take code: Code, captures: [Capture], tolerance: Tolerance) -> Code {
-  claim if succeeds and is_split_from(old code, captures, tolerance) {
-    is_shaped_from(result, captures, tolerance)
+  claim if succeeds and (old code).is_shown_by(captures, tolerance, :up_to_one_round) {
+    result.is_shown_by(captures, tolerance, :up_to_two_rounds)
   }
 
   claim if succeeds { not cuts_tap_short(result, captures, tolerance) }
@@ -285,7 +265,7 @@ fn code_of_long_captures(
   tolerance: Tolerance,
 ) -> Code? {
   claim if succeeds and result is some(code) {
-    code.shape == shape and is_split_from(code, captures, tolerance)
+    code.shape == shape and code.is_shown_by(captures, tolerance, :up_to_one_round)
   }
 
   long = captures.filter(capture => capture.pulses.size >= least)
@@ -327,8 +307,8 @@ fn opening_most_have(code: Code, captures: [Capture], tolerance: Tolerance) -> S
 fn joined(code: Code, captures: [Capture], tolerance: Tolerance) -> Code {
   require code.shape.opening > 0
   claim if succeeds { result.lengths == code.lengths }
-  claim if succeeds and is_split_from(code, captures, tolerance) {
-    is_shaped_from(result, captures, tolerance)
+  claim if succeeds and code.is_shown_by(captures, tolerance, :up_to_one_round) {
+    result.is_shown_by(captures, tolerance, :up_to_two_rounds)
   }
 
   claim if succeeds { not cuts_tap_short(result, captures, tolerance) }

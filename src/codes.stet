@@ -1,7 +1,7 @@
 // A button's code: a few lengths, and a sequence of references to them.
 import ./grouping { Grouping, max_lengths }
 import ./pulses { Capture, Micros, Tolerance, is_within }
-import ./shapes { Shape }
+import ./shapes { Added, Shape, shows_shape }
 
 pub const max_pulses = 65_535  // The file counts them in two bytes.
 
@@ -78,5 +78,18 @@ pub fn Code.mismatch(self, capture: Capture, tolerance: Tolerance) -> Mismatch? 
 pub spec fn Code.replays(self, capture: Capture, tolerance: Tolerance) -> Bool {
   @shape.allows(capture.pulses.size) and every at, captured in capture.pulses {
     @pulse(at) is some(replayed) and is_within(replayed, captured, tolerance)
+  }
+}
+
+// Whether the code replays a capture that's evidence for its shape.
+pub spec fn Code.is_shown_by(
+  self,
+  captures: [Capture],
+  tolerance: Tolerance,
+  added: Added,
+) -> Bool {
+  any capture in captures {
+    @replays(capture, tolerance)
+      and shows_shape(capture.pulses, @shape.opening, @shape.repeat, added)
   }
 }

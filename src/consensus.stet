@@ -1,7 +1,7 @@
 // Finds the signal that most of a button's captures agree on.
 import ./pulses { Capture, Micros, Tolerance, Window, is_within }
 import ./rivals { Rivals }
-import ./shapes { Shape, find_shape, frames_in, shows_group_shape, shows_split }
+import ./shapes { Shape, find_shape, frames_in, shows_shape, shows_split }
 
 // For each stored place, the lengths that suit every pulse that the members have there. A member is
 // a capture's place in the list. The last gap has no window if no member gets that far.
@@ -21,7 +21,7 @@ type Search {
 }
   claim @own_shapes.size == @captures.size and every member, own in @own_shapes {
     if own is some(shape) {
-      shows_group_shape(@captures[member].pulses, shape.opening, shape.repeat)
+      shows_shape(@captures[member].pulses, shape.opening, shape.repeat, :one_round_or_nothing)
     }
   }
 
@@ -262,7 +262,12 @@ spec fn Search.is_candidate(self, candidate: Candidate, shape: Shape) -> Bool {
   candidate.member < @captures.size
     and suit(candidate.windows, shape, @captures[candidate.member], @tolerance)
     and if candidate.may_lead {
-      shows_group_shape(@captures[candidate.member].pulses, shape.opening, shape.repeat)
+      shows_shape(
+        @captures[candidate.member].pulses,
+        shape.opening,
+        shape.repeat,
+        :one_round_or_nothing,
+      )
     }
 }
 
@@ -290,7 +295,7 @@ fn only_adds_noise(
 
 // The capture is evidence for the shape, and any code that keeps to the windows replays it.
 pub spec fn Consensus.is_led_by(self, capture: Capture, tolerance: Tolerance) -> Bool {
-  shows_group_shape(capture.pulses, @shape.opening, @shape.repeat)
+  shows_shape(capture.pulses, @shape.opening, @shape.repeat, :one_round_or_nothing)
     and suit(@windows, @shape, capture, tolerance)
 }
 

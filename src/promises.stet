@@ -84,7 +84,7 @@ pub spec fn keeps_promises(file: [u8], start: Int, presses: [Press], tolerance: 
     and tap_sends_the_command(file, start, presses, tolerance)
     and 2 * accepted(file, start, presses, tolerance).size > presses.size
     and any press in accepted(file, start, presses, tolerance) {
-      shows_shape(press.pulses, opening(file, start), repeat(file, start))
+      shows_shape(press.pulses, opening(file, start), repeat(file, start), :up_to_two_rounds)
     }
 }
 

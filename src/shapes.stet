@@ -60,20 +60,22 @@ pub spec fn shows_split(pulses: [Int], opening: Int, repeat: Int) -> Bool {
     and if is_gap(pulses, pulses.size - 2) { pulses.size >= opening + 3 * repeat - 1 }
 }
 
-// The same for a shape that a group agrees in, whose opening may be one round longer.
-pub spec fn shows_group_shape(pulses: [Int], opening: Int, repeat: Int) -> Bool {
-  shows_split(pulses, opening, repeat)
-    or (opening >= repeat and shows_split(pulses, opening - repeat, repeat))
-}
+// How much of the repeating part may have been added to the opening that a capture shows. A group
+// may agree on a round more, and then a tap may be lengthened by up to another.
+pub type Added = one_round_or_nothing | up_to_one_round | up_to_two_rounds
 
-// The same for an opening that may have taken in up to `most` pulses of the repeat.
-pub spec fn shows_split_within(pulses: [Int], opening: Int, repeat: Int, most: Int) -> Bool {
-  any start in opening - most..=opening { shows_split(pulses, start, repeat) }
-}
-
-// The same for a stored shape, whose opening may have taken in the group's first round, or a part.
-pub spec fn shows_shape(pulses: [Int], opening: Int, repeat: Int) -> Bool {
-  shows_split_within(pulses, opening, repeat, 2 * repeat)
+// Whether the pulses are evidence for a split that becomes this shape when that's added.
+pub spec fn shows_shape(pulses: [Int], opening: Int, repeat: Int, added: Added) -> Bool {
+  match added {
+    :one_round_or_nothing => shows_split(pulses, opening, repeat)
+      or (opening >= repeat and shows_split(pulses, opening - repeat, repeat))
+    :up_to_one_round => any start in opening - repeat..=opening {
+      shows_split(pulses, start, repeat)
+    }
+    :up_to_two_rounds => any start in opening - 2 * repeat..=opening {
+      shows_split(pulses, start, repeat)
+    }
+  }
 }
 
 // Finds the smallest shape for one capture. A part only counts as repeating if it's whole frames,
