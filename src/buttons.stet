@@ -1,10 +1,12 @@
 // Learns a button from its captures. The consensus and the grouping only propose a code. Which
 // captures are accepted is decided here, by comparing each one with that code.
-import ./codes { Code, Mismatch, max_pulses }
-import ./consensus { Consensus, find_consensus, find_consensus_in, windows_of }
-import ./grouping { TooManyLengths, group, group_by_band, mixes_bands }
+import ./codes { Code, Mismatch }
+import ./consensus { windows_of }
+import ./grouping { TooManyLengths, group_by_band, mixes_bands }
+import ./proposals { Refusal, propose }
 import ./pulses { Capture, Tolerance }
-import ./shapes { Shape, find_shape, shows_shape }
+import ./shapes { find_shape, shows_shape }
+import ./taps { code_of_long_captures, cuts_tap_short, joined, opening_most_have, with_whole_tap }
 import ./ticks { NoMultiple, Tick, is_rounded, round_lengths }
 
 pub data Stray { capture: Capture, mismatch: Mismatch }
@@ -38,17 +40,6 @@ pub type Button {
     2 * @accepted.count(capture => capture.pulses.size > @code.shape.opening)
       <= @accepted.size + @strays.size
   }
-
-// Among more captures than this, it can take very long to find the largest minority, so a refusal
-// only says that no more than half agree.
-const max_counted_captures = 32
-
-pub type Refusal =
-  | no_majority(agreeing: Int)
-  | too_many_lengths(Int)
-  | too_many_pulses(Int)
-  | no_multiple(NoMultiple)
-  | rounding_hides_command
 
 // The button gets as few lengths as the tolerance allows.
 pub fn learn(captures: [Capture], tolerance: Tolerance) -> Button {
@@ -194,147 +185,4 @@ pub spec fn Button.divides(self, captures: [Capture]) -> Bool {
 // capture of the wrong button, or a tolerance so wide that it hides the difference.
 pub fn Button.passes_for(self, other: Button) -> Bool {
   other.accepted.all(capture => @code.mismatch(capture, @tolerance) is none)
-}
-
-fn propose(captures: [Capture], tolerance: Tolerance) -> Code {
-  claim if succeeds { result.is_shown_by(captures, tolerance, :up_to_one_round) }
-
-  half = captures.size / 2
-  at_least = if captures.size <= max_counted_captures { 1 } else { half + 1 }
-  consensus = find_consensus(captures, tolerance, at_least) else fail Refusal.no_majority(half)
-  agreeing = consensus.members.size
-  if agreeing <= half { fail Refusal.no_majority(agreeing) }
-  code_for(consensus)
-}
-
-fn code_for(consensus: Consensus) -> Code {
-  shape = consensus.shape
-  if shape.size() > max_pulses { fail Refusal.too_many_pulses(shape.size()) }
-  grouping = group(consensus.windows) catch e { fail Refusal.too_many_lengths(e.needed) }
-  Code(shape, grouping)
-}
-
-// The controller sends only the opening for a tap, and that may be just a lead-in that all of the
-// remote's buttons share. So as much of a round is added to it as most captures have.
-fn with_whole_tap(take code: Code, captures: [Capture], tolerance: Tolerance) -> Code {
-  claim if succeeds and (old code).is_shown_by(captures, tolerance, :up_to_one_round) {
-    result.is_shown_by(captures, tolerance, :up_to_two_rounds)
-  }
-
-  claim if succeeds { not cuts_tap_short(result, captures, tolerance) }
-
-  if not code.may_hide_command(tolerance) { return code }
-  for least in reverse tap_sizes(code.shape, captures) {
-    stops_sooner = captures.any(capture => {
-      capture.pulses.size < least and code.mismatch(capture, tolerance) is none
-    })
-
-    if not stops_sooner { break }
-
-    // Those that stop sooner will be strays, so they get no say in the group or its lengths.
-    if code_of_long_captures(code.shape, least, captures, tolerance) is some(regrouped) {
-      return joined(regrouped, captures, tolerance)
-    }
-
-    if replays_long_majority(code, least, captures, tolerance) { break }
-
-    // The long ones may only agree in another shape. If they don't, a shorter tap is tried.
-    long = captures.filter(capture => capture.pulses.size >= least)
-    other = find_consensus(long, tolerance, captures.size / 2 + 1) else continue
-    return with_whole_tap(code_for(other), captures, tolerance)
-  }
-
-  joined(code, captures, tolerance)
-}
-
-// How many pulses a longer tap could have, less its last off, from the fewest up. It ends in the
-// first round, where a capture or the round does, and most captures get that far.
-fn tap_sizes(shape: Shape, captures: [Capture]) -> List<Int> {
-  var sizes = captures.map(capture => min(capture.pulses.size, shape.size() - 1)).sorted()
-  sizes.truncate((sizes.size + 1) / 2)
-  sizes.dedup()
-  sizes.filter(size => size > shape.opening)
-}
-
-// Returns none unless the captures of at least that many pulses include a majority that agrees in
-// the shape.
-fn code_of_long_captures(
-  shape: Shape,
-  least: Int,
-  captures: [Capture],
-  tolerance: Tolerance,
-) -> Code? {
-  claim if succeeds and result is some(code) {
-    code.shape == shape and code.is_shown_by(captures, tolerance, :up_to_one_round)
-  }
-
-  long = captures.filter(capture => capture.pulses.size >= least)
-  code_for(try find_consensus_in(shape, long, tolerance, captures.size / 2 + 1))
-}
-
-fn replays_long_majority(
-  code: Code,
-  least: Int,
-  captures: [Capture],
-  tolerance: Tolerance,
-) -> Bool {
-  accepted = captures.filter(capture => code.mismatch(capture, tolerance) is none)
-  2 * accepted.count(capture => capture.pulses.size >= least) > captures.size
-}
-
-// Whether a tap leaves out what may be the command, though most captures go on to some of that.
-fn cuts_tap_short(code: Code, captures: [Capture], tolerance: Tolerance) -> Bool {
-  code.may_hide_command(tolerance)
-    and replays_long_majority(code, code.shape.opening + 1, captures, tolerance)
-}
-
-// The opening with as much of the first round as a majority has, and the off that follows.
-fn opening_most_have(code: Code, captures: [Capture], tolerance: Tolerance) -> Size {
-  claim result % 2 == code.shape.opening % 2 and code.shape.opening <= result <= code.shape.size()
-  claim result == code.shape.size()
-    or not replays_long_majority(code, result + 1, captures, tolerance)
-
-  accepted = captures.filter(capture => code.mismatch(capture, tolerance) is none)
-  var opening = code.shape.opening
-  while opening < code.shape.size()
-      and 2 * accepted.count(capture => capture.pulses.size > opening) > captures.size {
-    opening += 2
-  }
-
-  opening
-}
-
-fn joined(code: Code, captures: [Capture], tolerance: Tolerance) -> Code {
-  require code.shape.opening > 0
-  claim if succeeds { result.lengths == code.lengths }
-  claim if succeeds and code.is_shown_by(captures, tolerance, :up_to_one_round) {
-    result.is_shown_by(captures, tolerance, :up_to_two_rounds)
-  }
-
-  claim if succeeds { not cuts_tap_short(result, captures, tolerance) }
-
-  opening = opening_most_have(code, captures, tolerance)
-  size = opening + code.shape.repeat
-  if size > max_pulses { fail Refusal.too_many_pulses(size) }
-  longer = code.with_opening(opening)
-  proof longer_tap_has_no_more_captures(code, longer, opening + 1, captures, tolerance)
-  longer
-}
-
-proof fn longer_tap_has_no_more_captures(
-  code: Code,
-  longer: Code,
-  least: Int,
-  captures: [Capture],
-  tolerance: Tolerance,
-) {
-  require every capture in captures {
-    if capture.pulses.size >= least and longer.replays(capture, tolerance) {
-      code.replays(capture, tolerance)
-    }
-  }
-
-  claim if replays_long_majority(longer, least, captures, tolerance) {
-    replays_long_majority(code, least, captures, tolerance)
-  }
 }

@@ -1,6 +1,6 @@
 // Turns the captures file into the button file.
 import ./button_file { NoRoom, encode, has_at, holds_anywhere, record, record_size }
-import ./buttons { Button, Refusal, learn }
+import ./buttons { Button, learn }
 import ./captures { BadLine, ButtonCaptures, parse }
 import ./captures_file { presses_of }
 import ./controller { record_start }
@@ -10,6 +10,7 @@ import ./promises {
   alternates, goes_on_if_it_repeats, has_whole_steps, is_in_steps, is_packed_from, is_true_account,
   keeps_promises, names_by_number, stored_button_keeps_promises,
 }
+import ./proposals { Refusal }
 import ./pulses { Capture, Tolerance }
 import ./ticks { Tick, is_rounded }
 import ./update_rules {
