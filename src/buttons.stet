@@ -5,8 +5,10 @@ import ./consensus { windows_of }
 import ./grouping { TooManyLengths, group_by_band, mixes_bands }
 import ./proposals { Refusal, propose }
 import ./pulses { Capture, Tolerance }
-import ./shapes { find_shape, shows_shape }
-import ./taps { code_of_long_captures, cuts_tap_short, joined, opening_most_have, with_whole_tap }
+import ./shapes { shows_shape }
+import ./taps {
+  cuts_tap_short, whole_tap_after_banding, whole_tap_after_proposing, whole_tap_after_rounding,
+}
 import ./ticks { NoMultiple, Tick, is_rounded, round_lengths }
 
 pub data Stray { capture: Capture, mismatch: Mismatch }
@@ -21,7 +23,7 @@ pub type Button {
   claim every stray in @strays { not @code.replays(stray.capture, @tolerance) }
   claim @accepted.size > @strays.size
   // No stored pulse is made up. The last gap may only have been heard a round earlier, and so may
-  // the last round, if some of a round has joined an opening that was already one longer.
+  // the last round, if some of a round was added to an opening that was already one longer.
   claim any capture in @accepted {
     capture.pulses.size >= @code.shape.size() - 1
       or shows_shape(
@@ -55,7 +57,7 @@ pub fn learn(captures: [Capture], tolerance: Tolerance) -> Button {
   claim if succeeds { result.divides(captures) }
 
   proposed = propose(captures, tolerance)
-  code = with_whole_tap(proposed, captures, tolerance)
+  code = whole_tap_after_proposing(proposed, captures, tolerance)
   judge(code, captures, tolerance, capture => proposed.mismatch(capture, tolerance) is none)
 }
 
@@ -65,21 +67,16 @@ pub fn Button.with_lengths_apart(self, captures: [Capture]) -> Button? {
   claim if result is some(button) { button.tolerance == @tolerance and button.divides(captures) }
 
   shape = @code.shape
-  var code = Code(shape, try group_by_band(windows_of(shape, @accepted, @tolerance)))
+  banded = Code(shape, try group_by_band(windows_of(shape, @accepted, @tolerance)))
 
   // The new lengths still replay every accepted capture, so the shape keeps its evidence.
-  prove every capture in @accepted { code.replays(capture, @tolerance) }
+  prove every capture in @accepted { banded.replays(capture, @tolerance) }
 
-  // Shared lengths may have hidden that the opening doesn't end with a round.
-  if cuts_tap_short(code, captures, @tolerance) {
-    least = opening_most_have(code, captures, @tolerance) - 1
-    regrouped = code_of_long_captures(shape, least, captures, @tolerance) catch _ { return none }
-    code = joined(try regrouped, captures, @tolerance) catch _ { return none }
-  }
-
+  code = try whole_tap_after_banding(banded, captures, @tolerance)
   button = judge(code, captures, @tolerance, capture => @agreed_with(capture))
 
-  // If a round has joined, or the new lengths replay one more capture, the averages have changed.
+  // If the tap was lengthened, or the new lengths replay one more capture, the averages have
+  // changed.
   is_settled = code.shape == shape and button.accepted.size == @accepted.size
   if is_settled { button } else { button.with_lengths_apart(captures) }
 }
@@ -94,7 +91,7 @@ pub fn Button.rounded(self, captures: [Capture], tick: Tick, is_shared: Bool = f
 
   if @code.lengths.all(length => length % tick == 0) { return self }
   windows = windows_of(@code.shape, @accepted, @tolerance)
-  code = round_lengths(@code, windows, tick, may_regroup: is_shared) catch e {
+  rounded = round_lengths(@code, windows, tick, may_regroup: is_shared) catch e {
     match e {
       NoMultiple(missing) => fail Refusal.no_multiple(missing)
       TooManyLengths(many) => fail Refusal.too_many_lengths(many.needed)
@@ -102,36 +99,15 @@ pub fn Button.rounded(self, captures: [Capture], tick: Tick, is_shared: Bool = f
   }
 
   // The rounded lengths still replay every accepted capture, so the shape keeps its evidence.
-  prove every capture in @accepted { code.replays(capture, @tolerance) }
+  prove every capture in @accepted { rounded.replays(capture, @tolerance) }
 
-  // Rounding may have pulled the end of the opening apart from the round that it stood for.
-  if cuts_tap_short(code, captures, @tolerance) {
-    if not @may_take_in_a_round() { fail Refusal.rounding_hides_command }
-    prove code.is_shown_by(captures, @tolerance, :up_to_one_round)
-    longer = joined(code, captures, @tolerance)
-    return judge(longer, captures, @tolerance, capture => @agreed_with(capture))
-  }
-
+  code = whole_tap_after_rounding(rounded, @accepted, captures, @tolerance)
   judge(code, captures, @tolerance, capture => @agreed_with(capture))
 }
 
 pub fn Button.mixes_bands(self) -> Bool {
   windows = windows_of(@code.shape, @accepted, @tolerance)
   mixes_bands(windows, place => @code.lengths[@code.references[place]])
-}
-
-// An opening is at most two rounds longer than that of some accepted capture.
-fn Button.may_take_in_a_round(self) -> Bool {
-  claim if result {
-    any capture in @accepted {
-      shows_shape(capture.pulses, @code.shape.opening, @code.shape.repeat, :up_to_one_round)
-    }
-  }
-
-  @accepted.any(capture => {
-    own = find_shape(capture.pulses, @tolerance)
-    own.repeat == @code.shape.repeat and own.opening <= @code.shape.opening <= own.size()
-  })
 }
 
 // Whether the capture was accepted, or only ended too soon.

@@ -29,6 +29,13 @@ pub fn propose(captures: [Capture], tolerance: Tolerance) -> Code {
 }
 
 pub fn code_for(consensus: Consensus) -> Code {
+  claim if succeeds { result.shape == consensus.shape }
+  claim if succeeds {
+    every place, window in consensus.windows {
+      window.has(result.lengths[result.references[place]])
+    }
+  }
+
   shape = consensus.shape
   if shape.size() > max_pulses { fail Refusal.too_many_pulses(shape.size()) }
   grouping = group(consensus.windows) catch e { fail Refusal.too_many_lengths(e.needed) }

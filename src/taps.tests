@@ -5,7 +5,7 @@ fn tap_after(opening: Size, heard: Size) -> Code {
   references = List<Size>.filled_by(opening + 6, at => if at < opening { 0 } else { 1 })
   code = Code { shape: Shape { opening, repeat: 6 }, lengths: [500, 1500], references }
   pulses = references[..opening + heard].map(reference => code.lengths[reference])
-  with_whole_tap(code, numbered([pulses]), 20)
+  whole_tap_after_proposing(code, numbered([pulses]), 20)
 }
 
 test "what's added to an opening counts toward the format's limit" {
