@@ -81,9 +81,9 @@ pub fn Button.with_lengths_apart(self, captures: [Capture]) -> Button? {
   if is_settled { button } else { button.with_lengths_apart(captures) }
 }
 
-// The same button, with each length rounded to a multiple of the step, or split into two. One that
-// already shares lengths may be grouped afresh, if that gives it too many.
-pub fn Button.rounded(self, captures: [Capture], tick: Tick, is_shared: Bool = false) -> Button {
+// The same button, with each length rounded to a multiple of the step, or split into two. If that
+// gives it too many and `may_regroup` is set, it's grouped afresh, with no regard for its bands.
+pub fn Button.rounded(self, captures: [Capture], tick: Tick, may_regroup: Bool = false) -> Button {
   proved require @divides(captures)
   claim if succeeds { result.tolerance == @tolerance and result.divides(captures) }
   claim if succeeds { is_rounded(result.code, tick) }
@@ -91,7 +91,7 @@ pub fn Button.rounded(self, captures: [Capture], tick: Tick, is_shared: Bool = f
 
   if @code.lengths.all(length => length % tick == 0) { return self }
   windows = windows_of(@code.shape, @accepted, @tolerance)
-  rounded = round_lengths(@code, windows, tick, may_regroup: is_shared) catch e {
+  rounded = round_lengths(@code, windows, tick, may_regroup) catch e {
     match e {
       NoMultiple(missing) => fail Refusal.no_multiple(missing)
       TooManyLengths(many) => fail Refusal.too_many_lengths(many.needed)

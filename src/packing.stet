@@ -18,7 +18,7 @@ import ./update_rules {
   has_same_record, keeps_the_rest, kept_button_alternates, places_every_name,
 }
 
-// A button shares lengths if it had to do without its bands.
+// A button shares lengths, and gets a warning, if any two of its bands weren't kept apart.
 pub data NamedButton { name: Text, button: Button, shares_lengths: Bool }
 
 // A slot's place in the list is its number in the file.
@@ -38,9 +38,9 @@ pub type Problem =
   | refused(List<Refused>)
   | no_room(NoRoom)
 
-// A button with as few lengths as possible, and with a length for each band if it can have that.
-// Rounding may still have made two of those into one.
-data Learned { name: Text, shared: Button, apart: Button?, are_bands_merged: Bool = false }
+// The button that's stored if there's room, and the one with as few lengths as possible, which can
+// take its place if there isn't. `shared` is none if those lengths can't be rounded.
+data Learned { preferred: NamedButton, shared: Button? }
 
 pub fn pack(
   text: Str,
@@ -145,30 +145,48 @@ fn learn_all(
   learned
 }
 
-// If only one of the two ways can be rounded, the button has just that one.
+// Learns the button with its bands apart, and with shared lengths. It's only refused if it can't be
+// stored either way.
 fn learn_both_ways(name: Str, captures: [Capture], tolerance: Tolerance, tick: Tick) -> Learned {
+  claim if succeeds { result.is_made_for(name, captures, tolerance, tick) }
+
+  // It only does without its bands if it's marked for a warning.
   claim if succeeds {
-    result.name == name and result.is_made_for(captures, tolerance, tick)
+    (any with_bands(_, _, _, _) returned banded { banded == result.preferred })
+      or (result.preferred.shares_lengths and result.shared == result.preferred.button)
   }
 
   exact = learn(captures, tolerance)
-  exact_apart = exact.with_lengths_apart(captures) else return Learned {
-    name,
-    shared: exact.rounded(captures, tick, is_shared: true),
-    apart: none,
+
+  // If both ways fail, the refusal gives the bands' reason. The exception is too many lengths,
+  // since the count that matters is the shared one.
+  var reason: Refusal? = none
+  banded = with_bands(name, exact, captures, tick) catch refusal {
+    if refusal is not :too_many_lengths(_) { reason = refusal }
+    none
   }
 
-  apart = exact_apart.rounded(captures, tick) catch refusal {
-    shared = exact.rounded(captures, tick, is_shared: true) catch shared_refusal {
-      fail if refusal is :too_many_lengths(_) { shared_refusal } else { refusal }
-    }
-
-    return Learned { name, shared, apart: none }
+  // These lengths have no bands to keep apart, so they may be grouped afresh to stay within 16.
+  shared = exact.rounded(captures, tick, may_regroup: true) catch refusal {
+    preferred = banded else fail (reason else refusal)
+    return Learned { preferred, shared: none }
   }
 
-  shared = exact.rounded(captures, tick, is_shared: true) catch _ { apart }
-  are_bands_merged = apart.code != exact_apart.code and apart.mixes_bands()
-  Learned { name, shared, apart, are_bands_merged }
+  preferred = banded else NamedButton { name, button: shared, shares_lengths: true }
+  Learned { preferred, shared }
+}
+
+// The button with its bands set apart and then rounded, which may merge some of them again. Returns
+// none if they can't be set apart, and fails if they can't be rounded.
+fn with_bands(name: Str, exact: Button, captures: [Capture], tick: Tick) -> NamedButton? {
+  proved require exact.divides(captures)
+  claim if succeeds and result is some(named) {
+    named.name == name and is_ready(named.button, captures, exact.tolerance, tick)
+  }
+
+  apart = try exact.with_lengths_apart(captures)
+  button = apart.rounded(captures, tick)
+  NamedButton { name, button, shares_lengths: button.code != apart.code and button.mixes_bands() }
 }
 
 spec fn is_learned_from(
@@ -179,19 +197,25 @@ spec fn is_learned_from(
 ) -> Bool {
   match heard {
     :kept(kept) => slot is :kept(same) and same == kept
-    :captured(presses) => slot is :captured(it)
-      and it.name == presses.name
-      and it.is_made_for(presses.captures, tolerance, tick)
+    :captured(presses) =>
+      slot is :captured(it) and it.is_made_for(presses.name, presses.captures, tolerance, tick)
   }
 }
 
-spec fn Learned.is_made_for(self, captures: [Capture], tolerance: Int, tick: Tick) -> Bool {
-  @shared.tolerance == tolerance
-    and @shared.divides(captures)
-    and is_rounded(@shared.code, tick)
-    and if @apart is some(button) {
-      button.tolerance == tolerance and button.divides(captures) and is_rounded(button.code, tick)
-    }
+spec fn Learned.is_made_for(
+  self,
+  name: Str,
+  captures: [Capture],
+  tolerance: Int,
+  tick: Tick,
+) -> Bool {
+  @preferred.name == name
+    and is_ready(@preferred.button, captures, tolerance, tick)
+    and if @shared is some(button) { is_ready(button, captures, tolerance, tick) }
+}
+
+spec fn is_ready(button: Button, captures: [Capture], tolerance: Int, tick: Tick) -> Bool {
+  button.tolerance == tolerance and button.divides(captures) and is_rounded(button.code, tick)
 }
 
 // Keeps each captured button's bands apart, but gives that up, highest number first, while the file
@@ -211,11 +235,11 @@ fn fit(learned: [Slot<Learned>], memory: Size) -> List<Slot<NamedButton>> {
     invariant every done in number..learned.size { is_smallest(slots[done], learned[done]) }
 
     if size <= memory { break }
-    :captured(it) = slot else continue
-    saved = size_of(slots[number]) - record_size(it.shared.code)
+    :captured(Learned { preferred, shared: some(shared) }) = slot else continue
+    saved = size_of(slots[number]) - record_size(shared.code)
     if saved <= 0 { continue }
     slots[number] =
-      :captured(NamedButton { name: it.name, button: it.shared, shares_lengths: true })
+      :captured(NamedButton { name: preferred.name, button: shared, shares_lengths: true })
     size -= saved
   }
 
@@ -225,10 +249,7 @@ fn fit(learned: [Slot<Learned>], memory: Size) -> List<Slot<NamedButton>> {
 fn first_choice(slot: Slot<Learned>) -> Slot<NamedButton> {
   match slot {
     :kept(kept) => :kept(kept)
-    :captured(Learned { name, shared, apart, are_bands_merged }) => {
-      shares_lengths = apart is none or are_bands_merged
-      :captured(NamedButton { name, button: apart else shared, shares_lengths })
-    }
+    :captured(it) => :captured(it.preferred)
   }
 }
 
@@ -248,22 +269,20 @@ fn record_in(slot: Slot<NamedButton>) -> List<u8> {
 
 spec fn file_size(slots: [Slot<NamedButton>]) -> Int { 1 + slots.sum(slot => size_of(slot)) }
 
-// A button only does without its bands if it's marked for a warning.
+// A button only gives way to its shared lengths if it's marked for a warning.
 spec fn is_chosen_from(slot: Slot<NamedButton>, learned: Slot<Learned>) -> Bool {
   match learned {
     :kept(kept) => slot is :kept(same) and same == kept
     :captured(it) => slot is :captured(named)
-      and named.name == it.name
-      and if named.shares_lengths {
-        named.button == it.shared or (it.are_bands_merged and it.apart == named.button)
-      } else {
-        it.apart == named.button and not it.are_bands_merged
-      }
+      and named.name == it.preferred.name
+      and (named == it.preferred or (named.shares_lengths and it.shared == named.button))
   }
 }
 
 spec fn is_smallest(slot: Slot<NamedButton>, learned: Slot<Learned>) -> Bool {
-  if learned is :captured(it) { size_of(slot) <= record_size(it.shared.code) }
+  if learned is :captured(it) {
+    size_of(slot) <= record_size((it.shared else it.preferred.button).code)
+  }
 }
 
 // Each captured button is listed under its own name and number, with the lines that its record
