@@ -1,7 +1,6 @@
 // Learns a button from its captures. The consensus and the grouping only propose a code. Which
 // captures are accepted is decided here, by comparing each one with that code.
 import ./codes { Code, Mismatch }
-import ./consensus { windows_of }
 import ./grouping { TooManyLengths, group_by_band, mixes_bands }
 import ./proposals { Refusal, propose }
 import ./pulses { Capture, Tolerance }
@@ -10,6 +9,7 @@ import ./taps {
   cuts_tap_short, whole_tap_after_banding, whole_tap_after_proposing, whole_tap_after_rounding,
 }
 import ./ticks { NoMultiple, Tick, is_rounded, round_lengths }
+import ./windows { windows_of }
 
 pub data Stray { capture: Capture, mismatch: Mismatch }
 

@@ -1,15 +1,12 @@
 // Finds the signal that most of a button's captures agree on.
-import ./pulses { Capture, Micros, Tolerance, Window, is_within }
-import ./rivals { Rivals }
+import ./candidates { Candidate, largest_group }
+import ./pulses { Capture, Micros, Tolerance, Window }
 import ./shapes { Shape, find_shape, frames_in, shows_shape, shows_split }
+import ./windows { are_inside, can_agree, folded, narrow, suit }
 
 // For each stored place, the lengths that suit every pulse that the members have there. A member is
 // a capture's place in the list. The last gap has no window if no member gets that far.
 pub data Consensus { shape: Shape, windows: List<Window>, members: List<Size> }
-
-// A capture that fits a shape by itself, with a window for each stored place that it reaches. It
-// may lead a group if that shape is its own.
-data Candidate { member: Size, windows: List<Window>, may_lead: Bool }
 
 // A button's captures, each with the shape that it may lead a group in, if any. Ties are settled by
 // `order`, which goes by their pulses, so that the order of the lines makes no difference.
@@ -56,18 +53,6 @@ pub fn find_consensus_in(
 
   search = Search(captures, tolerance)
   search.largest_among(search.candidates(shape), shape, at_least)
-}
-
-// Returns the windows of captures that are known to agree in this shape.
-pub fn windows_of(shape: Shape, captures: [Capture], tolerance: Tolerance) -> List<Window> {
-  claim every capture in captures { suit(result, shape, capture, tolerance) }
-
-  var windows = List<Window>()
-  for capture in captures {
-    narrow(edit windows, folded(capture, shape, tolerance) else panic("each fits the shape"))
-  }
-
-  windows
 }
 
 fn Search.new(captures: [Capture], tolerance: Tolerance) -> Search {
@@ -299,97 +284,6 @@ pub spec fn Consensus.is_led_by(self, capture: Capture, tolerance: Tolerance) ->
     and suit(@windows, @shape, capture, tolerance)
 }
 
-spec fn suit(windows: [Window], shape: Shape, capture: Capture, tolerance: Tolerance) -> Bool {
-  every at, captured in capture.pulses {
-    shape.place(at) is some(place)
-      and place < windows.size
-      and is_within(windows[place].low, captured, tolerance)
-      and is_within(windows[place].high, captured, tolerance)
-  }
-}
-
-spec fn are_inside(windows: [Window], wider: [Window]) -> Bool {
-  wider.size <= windows.size and every place, window in wider {
-    window.low <= windows[place].low and windows[place].high <= window.high
-  }
-}
-
-// Lays the capture's rounds over each other, or returns none if no length suits one of the places.
-fn folded(capture: Capture, shape: Shape, tolerance: Tolerance) -> List<Window>? {
-  claim if result is some(windows) { suit(windows, shape, capture, tolerance) }
-
-  var windows = capture.pulses.first_items(shape.size()).map(pulse => Window(pulse, tolerance))
-  for at in windows.size..capture.pulses.size {
-    invariant every done in 0..at {
-      shape.place(done) is some(place)
-        and place < windows.size
-        and is_within(windows[place].low, capture.pulses[done], tolerance)
-        and is_within(windows[place].high, capture.pulses[done], tolerance)
-    }
-
-    place = try shape.place(at)
-    windows[place] = try windows[place].shared_with(Window(capture.pulses[at], tolerance))
-  }
-
-  windows
-}
-
-// Windows are ranges, so if each two candidates share a length at some place, they all share one.
-// That makes a group agree just when it has no two rivals.
-fn largest_group(candidates: [Candidate], at_least: Int) -> List<Size>? {
-  claim if result is some(group) {
-    any at in group { at < candidates.size and candidates[at].may_lead }
-  }
-
-  rivals = find_rivals(candidates)
-  var best: List<Size>? = none, to_win = at_least
-  var is_open = List.filled(candidates.size, true), open_count = candidates.size
-  for leader, candidate in candidates {
-    if open_count < to_win { break }
-    if not candidate.may_lead { continue }
-    if rivals.largest_group_with(leader, copy is_open, to_win) is some(group) {
-      to_win = group.size + 1
-      best = group
-    }
-
-    // Every group that has this leader in it has now been tried.
-    is_open[leader] = false
-    open_count -= 1
-  }
-
-  best
-}
-
-// Some candidates that all agree, and the windows that they share.
-data Camp { members: List<Size>, windows: List<Window> }
-
-// Most captures agree, so each is compared with whole camps, and not with every other capture.
-fn find_rivals(candidates: [Candidate]) -> Rivals {
-  var rivals = Rivals(candidates.size), camps = List<Camp>()
-  for newcomer, candidate in candidates {
-    var home: Size? = none
-    for at, camp in camps {
-      if can_agree(camp.windows, candidate.windows) {
-        home = home else at
-        continue
-      }
-
-      for other in camp.members {
-        if not can_agree(candidates[other].windows, candidate.windows) {
-          rivals.add(other, newcomer)
-        }
-      }
-    }
-
-    if home is none { camps.push(Camp { members: [], windows: [] }) }
-    edit camp = camps[home else camps.size - 1]
-    camp.members.push(newcomer)
-    narrow(edit camp.windows, candidate.windows)
-  }
-
-  rivals
-}
-
 fn agreed(shape: Shape, candidates: [Candidate], group: [Size]) -> Consensus {
   claim result.shape == shape
   claim every at in group {
@@ -399,21 +293,4 @@ fn agreed(shape: Shape, candidates: [Candidate], group: [Size]) -> Consensus {
   var windows = List<Window>()
   for at in group { narrow(edit windows, candidates[at].windows) }
   Consensus { shape, windows, members: group.map(at => candidates[at].member) }
-}
-
-// A capture that stops early has no say in the places that it doesn't reach.
-fn can_agree(one: [Window], other: [Window]) -> Bool {
-  every place in 0..min(one.size, other.size) { one[place].shared_with(other[place]) is not none }
-}
-
-fn narrow(edit windows: List<Window>, other: [Window]) {
-  claim are_inside(windows, old windows) and are_inside(windows, other)
-
-  for place, window in other {
-    if place == windows.size {
-      windows.push(window)
-    } else {
-      windows[place] = windows[place].shared_with(window) else panic("a group has no two rivals")
-    }
-  }
 }
