@@ -5,7 +5,7 @@ import ./rivals { Rivals }
 import ./windows { can_agree, narrow }
 
 // A capture that fits a shape by itself, with a window for each stored place that it reaches. It
-// may lead a group if that shape is its own.
+// may lead a group if that shape comes from its own.
 pub data Candidate { member: Size, windows: List<Window>, may_lead: Bool }
 
 // Windows are ranges, so if each two candidates share a length at some place, they all share one.

@@ -1,7 +1,7 @@
 // A button's code: a few lengths, and a sequence of references to them.
 import ./grouping { Grouping, max_lengths }
 import ./pulses { Capture, Micros, Tolerance, is_within }
-import ./shapes { Added, Shape, shows_shape }
+import ./shapes { Added, Shape, shows_shape, still_held_pulses }
 
 pub const max_pulses = 65_535  // The file counts them in two bytes.
 
@@ -34,7 +34,7 @@ pub fn Code.pulse(self, at: Size) -> Micros? { @lengths[@references[try @shape.p
 // only say "still held", and many remotes' openings already end with a round, but for its gap.
 pub fn Code.may_hide_command(self, tolerance: Tolerance) -> Bool {
   Shape { opening, repeat } = @shape
-  if opening == 0 or repeat <= 4 { return false }
+  if opening == 0 or repeat <= still_held_pulses { return false }
   opening < repeat or any at in opening..opening + repeat - 1 {
     earlier = @lengths[@references[at - repeat]]
     later = @lengths[@references[at]]

@@ -1,25 +1,26 @@
 // Finds the signal that most of a button's captures agree on.
 import ./candidates { Candidate, largest_group }
 import ./pulses { Capture, Micros, Tolerance, Window }
-import ./shapes { Shape, find_shape, frames_in, shows_shape, shows_split }
+import ./shapes { Shape, find_shape, frames_in, shows_shape, shows_split, still_held_pulses }
 import ./windows { are_inside, can_agree, folded, narrow, suit }
 
 // For each stored place, the lengths that suit every pulse that the members have there. A member is
 // a capture's place in the list. The last gap has no window if no member gets that far.
 pub data Consensus { shape: Shape, windows: List<Window>, members: List<Size> }
 
-// A button's captures, each with the shape that it may lead a group in, if any. Ties are settled by
-// `order`, which goes by their pulses, so that the order of the lines makes no difference.
+// A button's captures, each with the shape that it has by itself. A group needs a leader, which
+// gives it that shape, or the same with a longer opening. Ties are settled by `order`, which goes
+// by the captures' pulses, so that the order of the lines makes no difference.
 type Search {
   captures: [Capture],
-  own_shapes: List<Shape?>,
+  own_shapes: List<Shape>,
   order: List<Size>,
   tolerance: Tolerance,
+  may_lead: List<Bool>,
+  has_longer_openings: Bool = false,
 }
   claim @own_shapes.size == @captures.size and every member, own in @own_shapes {
-    if own is some(shape) {
-      shows_shape(@captures[member].pulses, shape.opening, shape.repeat, :one_round_or_nothing)
-    }
+    shows_split(@captures[member].pulses, own.opening, own.repeat)
   }
 
 // Returns the best group that agrees in the shape of one of its members. If most captures have a
@@ -31,8 +32,11 @@ pub fn find_consensus(captures: [Capture], tolerance: Tolerance, at_least: Int =
   }
 
   search = Search(captures, tolerance)
+  if not search.may_have_hold_or_slip() { return search.best_with_any_opening(at_least) }
+
   majority = max(captures.size / 2 + 1, at_least)
-  theirs = search.own_repeat(majority) else return search.best_with_any_opening(at_least)
+  theirs =
+    search.majority_with_own_repeat(majority) else return search.best_with_any_opening(at_least)
   holds = search.led_by((capture, own) => search.is_hold(capture, own, theirs, majority))
   if holds.best_group(majority) is some(held) { return held }
 
@@ -56,60 +60,60 @@ pub fn find_consensus_in(
 }
 
 fn Search.new(captures: [Capture], tolerance: Tolerance) -> Search {
-  own_shapes = captures.map(capture => some(find_shape(capture.pulses, tolerance)))
+  own_shapes = captures.map(capture => find_shape(capture.pulses, tolerance))
   var order = List<Size>.filled_by(captures.size, member => member)
   order.sort_by(member => captures[member].pulses[..])
-  Search { captures, own_shapes, order, tolerance }
+  Search { captures, own_shapes, order, tolerance, may_lead: List.filled(captures.size, true) }
 }
 
-// No opening has been made longer yet.
-spec fn Search.is_as_heard(self) -> Bool {
-  every member, own in @own_shapes {
-    if own is some(shape) {
-      shows_split(@captures[member].pulses, shape.opening, shape.repeat)
-    }
-  }
-}
+// The same search, in which a leader's first round is part of its opening.
+fn Search.with_longer_openings(self) -> Search { Search { ..self, has_longer_openings: true } }
 
-fn Search.with_longer_openings(self) -> Search {
-  proved require @is_as_heard()
-
-  Search { ..self, own_shapes: @own_shapes.map(shape => (try shape).with_longer_opening()) }
-}
-
-// The same search, in which only these captures may lead a group.
+// The same search, in which only these captures may lead a group. `may_lead` is given each with its
+// own shape.
 fn Search.led_by(self, may_lead: fn(Capture, Shape) -> Bool) -> Search {
   claim result.captures == @captures and result.tolerance == @tolerance
-  claim if @is_as_heard() { result.is_as_heard() }
 
-  own_shapes = List<Shape?>.filled_by(@captures.size, member => {
-    own = try @own_shapes[member]
-    if may_lead(@captures[member], own) { own } else { none }
-  })
-
-  Search { ..self, own_shapes }
+  leaders =
+    List.filled_by(@captures.size, member => may_lead(@captures[member], @own_shapes[member]))
+  Search { ..self, may_lead: leaders }
 }
 
-// From the smallest up.
+// The shape of a group that this capture leads, or none if it can't lead one.
+fn Search.shape_led_by(self, member: Size) -> Shape? {
+  claim if result is some(shape) {
+    shows_shape(@captures[member].pulses, shape.opening, shape.repeat, :one_round_or_nothing)
+  }
+
+  if not @may_lead[member] { return none }
+  own = @own_shapes[member]
+  if @has_longer_openings { own.with_longer_opening() } else { own }
+}
+
+// The shapes that a group may have, from the smallest up.
 fn Search.shapes(self) -> List<Shape> {
-  var shapes = @own_shapes.filter_map(own => own).sorted_by(shape => (shape.size(), shape.opening))
+  var shapes = @order.filter_map(member => @shape_led_by(member))
+  shapes.sort_by(shape => (shape.size(), shape.opening))
   shapes.dedup()
   shapes
 }
 
+// A hold or a slip can only take over by passing off the other captures as its taps, which end
+// before its first round does. So there's nothing to guess unless a capture that repeats by itself
+// is shorter than some capture's opening and repeat.
+fn Search.may_have_hold_or_slip(self) -> Bool {
+  repeating = @order.filter(member => @own_shapes[member].repeat > 0)
+  shortest = repeating.map(member => @captures[member].pulses.size).min() else return false
+  repeating.any(member => @own_shapes[member].size() > shortest)
+}
+
 // Returns a majority that agrees in a shape, and whose members each have its repeat by themselves.
-// It isn't looked for unless another shape could take one of them for a tap.
-fn Search.own_repeat(self, majority: Int) -> Consensus? {
-  proved require @is_as_heard()
-
-  repeating = @order.filter(member => @own_shapes[member]?.repeat != 0)
-  shortest = try repeating.map(member => @captures[member].pulses.size).min()
-  if not @shapes().any(shape => shape.repeat > 0 and shape.size() > shortest) { return none }
-
+fn Search.majority_with_own_repeat(self, majority: Int) -> Consensus? {
   for search in [self, @with_longer_openings()] {
     for shape in search.shapes() {
-      theirs = Set.of(repeating.filter(member => {
-        @own_shapes[member]?.repeat == shape.repeat
+      if shape.repeat == 0 { continue }
+      theirs = Set.of(@order.filter(member => {
+        @own_shapes[member].repeat == shape.repeat
           and shape.is_heard_in(@captures[member].pulses.size)
       }))
 
@@ -134,10 +138,10 @@ fn Search.is_hold(self, capture: Capture, own: Shape, theirs: Consensus, majorit
     })
 }
 
-// Whether the capture goes on to repeat only frames that the majority doesn't have. Two flashes may
-// mean "still held".
+// Whether the capture goes on to repeat only frames that the majority doesn't have, and which
+// can't be a "still held".
 fn Search.is_slip(self, capture: Capture, own: Shape, theirs: Consensus) -> Bool {
-  if own.repeat == 0 or own.repeat == 4 { return false }
+  if own.repeat == 0 or own.repeat == still_held_pulses { return false }
   repeated = frames_in(capture.pulses, own.opening, own.size())
   not theirs.members.any(member => {
     frames_in(@captures[member].pulses, 0, theirs.shape.size())
@@ -158,7 +162,6 @@ spec fn Search.has_leader_of(self, consensus: Consensus) -> Bool {
 // If the best group is no majority, the first round may be what they differ in, so each shape is
 // also tried with that in its opening.
 fn Search.best_with_any_opening(self, at_least: Int) -> Consensus? {
-  proved require @is_as_heard()
   claim if result is some(consensus) { @has_leader_of(consensus) }
 
   best = @best_group(at_least)
@@ -239,7 +242,7 @@ fn Search.candidates(self, shape: Shape) -> List<Candidate> {
   @order.filter_map(member => {
     if not shape.allows(@captures[member].pulses.size) { return none }
     windows = try folded(@captures[member], shape, @tolerance)
-    Candidate { member, windows, may_lead: @own_shapes[member] == shape }
+    Candidate { member, windows, may_lead: @shape_led_by(member) == shape }
   })
 }
 

@@ -1,6 +1,9 @@
 // Separates a button's opening burst from the part that repeats while it's held.
 import ./pulses { Micros, Tolerance, Window }
 
+// Two flashes, each with its off. NEC repeats those to say only that the button is still held.
+pub const still_held_pulses = 4
+
 // How many pulses are sent once, and how many then repeat. The controller takes even places for on,
 // so a repeating part has to be whole pairs, or the end of one round would run into the next.
 pub data Shape { opening: Size, repeat: Size }
