@@ -1,7 +1,8 @@
 import random
 import ./buttons { learn }
-import ./pulses { Micros }
+import ./pulses { Micros, Window }
 import ./remotes { nec, noisy, numbered, press, share_a_length, sony }
+import ./shapes { find_shape }
 
 fn members_of(presses: [List<Micros>]) -> List<Size> {
   consensus = find_consensus(numbered(presses), 20) else return []

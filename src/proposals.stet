@@ -1,9 +1,10 @@
 // Proposes a code for the signal that most of a button's captures agree on, or says why there's
 // none.
 import ./codes { Code, max_pulses }
-import ./consensus { Consensus, find_consensus }
+import ./consensus { find_consensus }
 import ./grouping { group }
 import ./pulses { Capture, Tolerance }
+import ./search { Consensus }
 import ./ticks { NoMultiple }
 
 // Among more captures than this, it can take very long to find the largest minority, so a refusal
