@@ -1,5 +1,7 @@
 // Finds the signal that most of a button's captures agree on.
-import ./holds { is_hold, is_slip, majority_with_own_repeat, may_have_hold_or_slip }
+import ./holds {
+  led_by_all_but_slips, led_by_holds, majority_with_own_repeat, may_have_hold_or_slip,
+}
 import ./pulses { Capture, Tolerance }
 import ./ranking { best_group, best_with_any_opening }
 import ./search { Consensus, Search }
@@ -19,11 +21,8 @@ pub fn find_consensus(captures: [Capture], tolerance: Tolerance, at_least: Int =
   majority = max(captures.size / 2 + 1, at_least)
   theirs =
     majority_with_own_repeat(search, majority) else return best_with_any_opening(search, at_least)
-  holds = search.led_by((capture, own) => is_hold(search, capture, own, theirs, majority))
-  if best_group(holds, majority) is some(held) { return held }
-
-  no_slips = search.led_by((capture, own) => not is_slip(search, capture, own, theirs))
-  best_with_any_opening(no_slips, at_least)
+  best_group(led_by_holds(search, theirs, majority), majority)
+    else best_with_any_opening(led_by_all_but_slips(search, theirs), at_least)
 }
 
 // Returns the largest group that agrees in this shape, which has to be one of its members' own.

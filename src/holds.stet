@@ -1,8 +1,8 @@
 // Guesses what a longer capture is, if most captures have a repeat of their own. It may be a hold
 // of their whole message, or a slip onto another button.
-import ./pulses { Capture, Micros, Tolerance, Window }
+import ./pulses { Micros, Tolerance, Window }
 import ./search { Consensus, Search }
-import ./shapes { Shape, frames_in, still_held_pulses }
+import ./shapes { frames_in, still_held_pulses }
 
 // A hold or a slip can only take over by passing off the other captures as its taps, which end
 // before its first round does. So there's nothing to guess unless a capture that repeats by itself
@@ -32,31 +32,35 @@ pub fn majority_with_own_repeat(search: Search, majority: Int) -> Consensus? {
   none
 }
 
+pub fn led_by_holds(search: Search, theirs: Consensus, majority: Int) -> Search {
+  search.led_by(List.filled_by(search.captures.size, at => is_hold(search, at, theirs, majority)))
+}
+
+pub fn led_by_all_but_slips(search: Search, theirs: Consensus) -> Search {
+  search.led_by(List.filled_by(search.captures.size, at => not is_slip(search, at, theirs)))
+}
+
 fn members_that_repeat(search: Search) -> List<Size> {
   search.order.filter(member => search.own_shapes[member].repeat > 0)
 }
 
 // Whether the capture is the majority's whole message three times, with longer pauses between than
 // any of theirs.
-pub fn is_hold(
-  search: Search,
-  capture: Capture,
-  own: Shape,
-  theirs: Consensus,
-  majority: Int,
-) -> Bool {
+fn is_hold(search: Search, at: Size, theirs: Consensus, majority: Int) -> Bool {
+  (capture, own) = (search.captures[at], search.own_shapes[at])
   if own.opening > 0 or own.rounds_in(capture.pulses.size) < 3 { return false }
   message = own.repeat - 1
   pause = min(capture.pulses[message], capture.pulses[message + own.repeat])
   theirs.members.count(member => search.captures[member].pulses.size == message) >= majority
     and theirs.members.all(member => {
-      every at, off in search.captures[member].pulses { at % 2 == 0 or off < pause }
+      every place, off in search.captures[member].pulses { place % 2 == 0 or off < pause }
     })
 }
 
 // Whether the capture goes on to repeat only frames that the majority doesn't have. A repeat that
 // may mean "still held" is never a slip.
-pub fn is_slip(search: Search, capture: Capture, own: Shape, theirs: Consensus) -> Bool {
+fn is_slip(search: Search, at: Size, theirs: Consensus) -> Bool {
+  (capture, own) = (search.captures[at], search.own_shapes[at])
   if own.repeat == 0 or own.repeat == still_held_pulses { return false }
   repeated = frames_in(capture.pulses, own.opening, own.size())
   not theirs.members.any(member => {

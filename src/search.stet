@@ -39,14 +39,12 @@ pub fn Search.new(captures: [Capture], tolerance: Tolerance) -> Search {
 // The same search, in which a leader's first round is part of its opening.
 pub fn Search.with_longer_openings(self) -> Search { Search { ..self, has_longer_openings: true } }
 
-// The same search, in which only these captures may lead a group. `may_lead` is given each with its
-// own shape.
-pub fn Search.led_by(self, may_lead: fn(Capture, Shape) -> Bool) -> Search {
+// The same search, in which only the captures that are marked true may lead a group.
+pub fn Search.led_by(self, take may_lead: List<Bool>) -> Search {
+  require may_lead.size == @captures.size
   claim result.captures == @captures and result.tolerance == @tolerance
 
-  leaders =
-    List.filled_by(@captures.size, member => may_lead(@captures[member], @own_shapes[member]))
-  Search { ..self, may_lead: leaders }
+  Search { ..self, may_lead }
 }
 
 // The shape of a group that this capture leads, or none if it can't lead one.
