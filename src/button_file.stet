@@ -3,6 +3,8 @@ import ./codes { Code }
 import ./controller
 
 pub const max_buttons = 255  // The file counts them in one byte.
+const header_bytes = 5
+const length_bytes = 3
 
 pub type NoRoom = too_many_buttons(Int) | too_many_bytes(Int)
 
@@ -16,9 +18,32 @@ pub data Header { length_count: u8, opening: u16, repeat: u16 }
 
 pub fn Header.pulse_count(self) -> Int { Int(@opening) + @repeat }
 
+// A record is its header, its lengths, and then its references, two to a byte.
+fn size_with(length_count: Int, pulse_count: Int) -> Int {
+  length_start(length_count) + (pulse_count + 1) / 2
+}
+
+fn length_start(index: Int) -> Int { header_bytes + length_bytes * index }
+
+pub fn record_size(code: Code) -> Int { size_with(code.lengths.size, code.references.size) }
+
 // Reads the start of a record, or returns none if the bytes end first.
-pub fn read_header(bytes: [u8]) -> Header? {
+fn read_header(bytes: [u8]) -> Header? {
   Header { length_count: try bytes.first(), opening: try bytes.be16(1), repeat: try bytes.be16(3) }
+}
+
+// These three read a whole record, such as `decode` gives.
+pub fn header_of(bytes: [u8]) -> Header { read_header(bytes) else panic("a record has a header") }
+
+pub fn length_at(bytes: [u8], index: Int) -> Int {
+  at = length_start(index)
+  65_536 * Int(bytes[at]) + 256 * Int(bytes[at + 1]) + bytes[at + 2]
+}
+
+pub fn reference_at(bytes: [u8], place: Int) -> Int {
+  length_count = bytes[0]
+  pair = bytes[length_start(length_count) + place / 2]
+  if place % 2 == 0 { pair / 16 } else { pair % 16 }
 }
 
 // Cuts a file into its records, playable or not.
@@ -36,7 +61,7 @@ pub fn decode(file: [u8]) -> List<List<u8>> {
       and 1 <= start <= file.size
 
     header = read_header(file[start..]) else fail Damage.ends_early
-    end = start + 5 + 3 * Int(header.length_count) + (header.pulse_count() + 1) / 2
+    end = start + size_with(header.length_count, header.pulse_count())
     if end > file.size { fail Damage.ends_early }
     records.push(file[start..end])
     start = end
@@ -45,8 +70,6 @@ pub fn decode(file: [u8]) -> List<List<u8>> {
   if start < file.size { fail Damage.goes_on }
   records
 }
-
-pub fn record_size(code: Code) -> Int { 5 + 3 * code.lengths.size + (code.references.size + 1) / 2 }
 
 pub fn encode(records: [List<u8>], memory: Size) -> List<u8> {
   proved require every bytes in records { controller.is_record(bytes) }

@@ -1,6 +1,6 @@
 // A button that wasn't captured, of which there's only its record. That may be one that no Code
 // would be written as, so it stays as bytes.
-import ./button_file { Header, read_header }
+import ./button_file { Header, header_of, length_at, reference_at }
 import ./controller
 import ./grouping { max_lengths }
 import ./pulses { Capture, Tolerance, is_within }
@@ -54,16 +54,4 @@ pub fn Kept.replays(self, capture: Capture, tolerance: Tolerance) -> Bool {
     place = if at < opening { at } else { opening + (at - opening) % repeat }
     is_within(length_at(@bytes, reference_at(@bytes, place)), captured, tolerance)
   }
-}
-
-fn header_of(record: [u8]) -> Header { read_header(record) else panic("a record has a header") }
-
-fn reference_at(record: [u8], place: Int) -> Int {
-  pair = record[5 + 3 * Int(record[0]) + place / 2]
-  if place % 2 == 0 { pair / 16 } else { pair % 16 }
-}
-
-fn length_at(record: [u8], index: Int) -> Int {
-  at = 5 + 3 * index
-  65_536 * Int(record[at]) + 256 * Int(record[at + 1]) + record[at + 2]
 }
