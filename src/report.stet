@@ -17,8 +17,19 @@ const headings: List<Text> = [
 ]
 
 pub fn summary(packing: Packing, comparison: Comparison, memory: Size) -> Text {
+  captured = packing.captured()
+  table_of(packing.slots, comparison)
+    + "\n"
+    + rejected_lines(captured)
+    + sharing_warnings(captured)
+    + lookalike_warnings(captured)
+    + kept_copy_warnings(captured, packing.slots)
+    + totals(packing, comparison, memory)
+}
+
+fn table_of(slots: [Slot<NamedButton>], comparison: Comparison) -> Text {
   var lines: List<List<Text>> = [headings], compared = 0
-  for number, slot in packing.slots {
+  for number, slot in slots {
     match slot {
       :kept(kept) => lines.push(kept_cells(number, kept))
       :captured(named) => {
@@ -29,42 +40,32 @@ pub fn summary(packing: Packing, comparison: Comparison, memory: Size) -> Text {
   }
 
   alignments = headings.map(name => if name == "button" { unicode.Align.left } else { :right })
-  var text = unicode.format_table(lines, alignments) + "\n"
+  unicode.format_table(lines, alignments)
+}
 
-  captured = packing.captured()
-  for named in captured {
+fn rejected_lines(buttons: [NamedButton]) -> Text {
+  var text = ""
+  for named in buttons {
     for stray in named.button.strays {
       text.add("Rejected line {stray.capture.line} ({named.name}): {reason(stray.mismatch)}.\n")
     }
   }
 
-  for named in captured {
+  text
+}
+
+fn sharing_warnings(buttons: [NamedButton]) -> Text {
+  var text = ""
+  for named in buttons {
     if named.shares_lengths {
       text.add("Warning: {named.name} shares lengths to save room.\n")
     }
   }
 
-  text.add(lookalikes(captured))
-  for named in captured {
-    number = packing.slots.find_where(slot => is_kept_copy(slot, named.button)) else continue
-    text.add("Warning: {named.name} can't be told from button {number} at this tolerance.\n")
-  }
-
-  buttons = packing.slots.size.with_noun("button", "buttons")
-  text.add("Wrote {buttons} in {packing.file.size} of {memory} bytes.")
-  if captured.is_empty() { return text + "\n" }
-
-  old_count = comparison.rows.count(row => row.old_result is :packed(_, _))
-  old_bytes = if comparison.old_file_size == 1 {
-    "1 byte"
-  } else {
-    "{comparison.old_file_size} bytes"
-  }
-
-  text + " The old packer needs {old_bytes} for {old_count}.\n"
+  text
 }
 
-fn lookalikes(buttons: [NamedButton]) -> Text {
+fn lookalike_warnings(buttons: [NamedButton]) -> Text {
   var text = ""
   for number, later in buttons {
     earlier = buttons[..number].first_where(named => {
@@ -77,11 +78,35 @@ fn lookalikes(buttons: [NamedButton]) -> Text {
   text
 }
 
+fn kept_copy_warnings(buttons: [NamedButton], slots: [Slot<NamedButton>]) -> Text {
+  var text = ""
+  for named in buttons {
+    number = slots.find_where(slot => is_kept_copy(slot, named.button)) else continue
+    text.add("Warning: {named.name} can't be told from button {number} at this tolerance.\n")
+  }
+
+  text
+}
+
 // Whether the slot has a kept button that would do for every accepted capture of this one.
 fn is_kept_copy(slot: Slot<NamedButton>, button: Button) -> Bool {
   slot is :kept(kept)
     and not kept.is_blank()
     and button.accepted.all(capture => kept.replays(capture, button.tolerance))
+}
+
+// The old packer is only given captured buttons, so with none it isn't mentioned.
+fn totals(packing: Packing, comparison: Comparison, memory: Size) -> Text {
+  wrote = "Wrote {counted(packing.slots.size, "button")} in {packing.file.size} of {memory} bytes."
+  if comparison.rows.is_empty() { return "{wrote}\n" }
+
+  old_count = comparison.rows.count(row => row.old_result is :packed(_, _))
+  "{wrote} The old packer needs {counted(comparison.old_file_size, "byte")} for {old_count}.\n"
+}
+
+// Int.with_noun would write 1,010, and no other number in the report has a comma.
+fn counted(count: Int, noun: Str) -> Text {
+  if count == 1 { "1 {noun}" } else { "{count} {noun}s" }
 }
 
 fn kept_cells(number: Int, kept: Kept) -> List<Text> {
@@ -152,7 +177,7 @@ fn mistake(bad: BadUpdate) -> Text {
     :unplayable(number, flaw) =>
       "--base is damaged at button {number}: {flaw.message}; replace or clear it"
     :no_such_number(number, count) =>
-      "number {number} isn't in --base, which has {count.with_noun("button")}, counted from 0"
+      "number {number} isn't in --base, which has {counted(count, "button")}, counted from 0"
     :number_twice(number) => "number {number} is given twice to --replace or --clear"
     :not_captured(name) => "--replace names \"{name}\", which wasn't captured"
     :name_twice(name) => "the name \"{name}\" is given twice to --replace"
