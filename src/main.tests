@@ -24,10 +24,15 @@ fn expect_refusal(arguments: Str, exit_code: u8, message: Str) {
   expect read_file("out") == "earlier"
 }
 
-fn expect_report(captures: Str, report: Str, options: Str = "") {
+fn expect_report(arguments: Str, report: Str) {
+  expect run_command(arguments) == CommandResult { stdout: "{report}\n" }
+}
+
+// A whole test, of one run on these captures.
+fn expect_packed(captures: Str, report: Str, options: Str = "") {
   with_tool(() => {
     write_file("in", captures)
-    expect run_command("in -o out {options}") == CommandResult { stdout: "{report}\n" }
+    expect_report("in -o out {options}", report)
   })
 }
 
@@ -140,7 +145,7 @@ test "two runs at once leave the file of one of them" with scenarios {
 }
 
 test "a keypad's # is a button" with scenarios {
-  expect_report(
+  expect_packed(
     "# the keypad\n*: 900 300 900\n#: 300 900 300\n#1: 900 900 900\n0: 300 300 900\n",
     """
       #  button  accepted  opening  repeat  lengths  new bytes  new error  old bytes  old error
@@ -157,7 +162,7 @@ test "a cut-off capture is a stray if whole ones are a majority, and else a tap"
   guide: List<Micros> = [400, 1700, 400, 2800, 400, 1700, 400, 2800, 400, 6100]
   info: List<Micros> = [400, 2800, 400, 1700, 400, 1700, 400, 2800, 400, 6100]
   hold = press([400, 6100], guide, 3)
-  expect_report(
+  expect_packed(
     captures_text("guide", [hold, press([400, 6100], guide, 4), copy hold[..7]])
       + captures_text("info", [press([400, 6100], info, 3), [400], [400]]),
     """
@@ -174,7 +179,7 @@ test "a cut-off capture is a stray if whole ones are a majority, and else a tap"
 test "holds with a shorter first gap are accepted, at speeds that differ a little" with scenarios {
   frame: List<Micros> = [2400, 600, 600, 600, 1200, 600, 600]
   hold = press(frame + [25_000], frame + [37_000], 3)
-  expect_report(captures_text("play", [100, 98, 102].map(percent => at_speed(hold, percent))), """
+  expect_packed(captures_text("play", [100, 98, 102].map(percent => at_speed(hold, percent))), """
     #  button  accepted  opening  repeat  lengths  new bytes  new error  old bytes  old error
     0  play      3 of 3        8       8        5         28       2.1%         28       2.1%
 
@@ -189,7 +194,7 @@ fn volume_hold(rounds: Int) -> List<Micros> {
 }
 
 test "a real hold beats two quick presses" with scenarios {
-  expect_report(
+  expect_packed(
     captures_text("volume", [volume_hold(0), volume_hold(5), press([], volume_frame(), 2)]),
     """
       #  button  accepted  opening  repeat  lengths  new bytes  new error  old bytes  old error
@@ -204,7 +209,7 @@ test "a real hold beats two quick presses" with scenarios {
 const rc_mm_buttons = "a: 167 444 167 611 167 778 167\nb: 167 611 167 444 167 778 167\n"
 
 test "lengths that a remote keeps apart stay apart" with scenarios {
-  expect_report(captures_text("volume", [volume_hold(3)]) + rc_mm_buttons, """
+  expect_packed(captures_text("volume", [volume_hold(3)]) + rc_mm_buttons, """
     #  button  accepted  opening  repeat  lengths  new bytes  new error  old bytes  old error
     0  volume    1 of 1       68       4        7         62       0.0%         62       0.0%
     1  a         1 of 1        7       0        4         21       0.0%         21       0.0%
@@ -215,7 +220,7 @@ test "lengths that a remote keeps apart stay apart" with scenarios {
 }
 
 test "a band begins at a length that's more than a tenth above the one before" with scenarios {
-  expect_report(
+  expect_packed(
     "near: 1000 1100 1000\napart: 2000 2201 2000\n",
     """
       #  button  accepted  opening  repeat  lengths  new bytes  new error  old bytes  old error
@@ -230,7 +235,7 @@ test "a band begins at a length that's more than a tenth above the one before" w
 const ladder = "300 345 397 456 525 603 694 798 918 1055 1214 1396 1605 1846 2123 2441 2807"
 
 test "a button with more than 16 bands shares lengths, with a warning" with scenarios {
-  expect_report(
+  expect_packed(
     "ladder: {ladder}\n",
     """
       #  button  accepted  opening  repeat  lengths  new bytes  new error  old bytes  old error
@@ -243,7 +248,7 @@ test "a button with more than 16 bands shares lengths, with a warning" with scen
 }
 
 test "buttons share lengths, last first, until the file fits" with scenarios {
-  expect_report(
+  expect_packed(
     rc_mm_buttons + "c: 900 300 900\n",
     """
       #  button  accepted  opening  repeat  lengths  new bytes  new error  old bytes  old error
@@ -295,13 +300,9 @@ fn with_base(captures: Str, scene: fn()) {
   })
 }
 
-fn expect_output(arguments: Str, report: Str) {
-  expect run_command(arguments) == CommandResult { stdout: "{report}\n" }
-}
-
 test "captured buttons follow those of the base, which are kept" with scenarios {
   with_base("lamp: 900 300 900\nagain: 620 290 620\n", () => {
-    expect_output(
+    expect_report(
       "in --base old --out old",
       """
         #  button  accepted  opening  repeat  lengths  new bytes  new error  old bytes  old error
@@ -373,7 +374,7 @@ test "buttons are replaced and cleared, and a blank stays until it's replaced" w
     + "tv power:{frame.repeat(3)}\ntv power: 2400\ntv power:{frame.repeat(2)}\n"
   with_base(captures, () => {
     write_file("old", file_of(old_records + [lamp_record, again_record]))
-    expect_output(
+    expect_report(
       `in --base old --out old --replace "1=tv power" --clear 0`,
       """
         #  button    accepted  opening  repeat  lengths  new bytes  new error  old bytes  old error
@@ -391,7 +392,7 @@ test "buttons are replaced and cleared, and a blank stays until it's replaced" w
     )
 
     write_file("in", "# nothing new\n")
-    expect_output(
+    expect_report(
       "in --base old --out out --clear 5 --clear 3 --memory 81",
       """
         #  button   accepted  opening  repeat  lengths  new bytes  new error  old bytes  old error
@@ -416,7 +417,7 @@ test "buttons are replaced and cleared, and a blank stays until it's replaced" w
 
 test "sharing and warnings go by the new numbers" with scenarios {
   with_base("b: 167 611 167 444 167 778 167\na: 167 444 167 611 167 778 167\n", () => {
-    expect_output(
+    expect_report(
       "in --base old --out new --replace 0=a --memory 83",
       """
         #  button  accepted  opening  repeat  lengths  new bytes  new error  old bytes  old error
@@ -443,7 +444,7 @@ test "sharing and warnings go by the new numbers" with scenarios {
 test "an unplayable button can be cleared or replaced" with scenarios {
   with_base("lamp: 900 300 900\nagain: 620 290 620\n", () => {
     write_file("old", file_of([old_records[0], odd_round, old_records[2]]))
-    expect_output(
+    expect_report(
       "in --base old --out out --replace 0=again --clear 1",
       """
         #  button   accepted  opening  repeat  lengths  new bytes  new error  old bytes  old error
@@ -534,7 +535,7 @@ test "an --out that can't exist has nothing to undo" with scenarios {
 test "with --tick, the lengths are rounded, and the report has their error" with scenarios {
   with_tool(() => {
     write_file("in", "lamp: 590 310 1180\nfan: 560 1700 560\nfan: 590 1720 590\n")
-    expect_output(
+    expect_report(
       "in --out out --tick 50",
       """
         #  button  accepted  opening  repeat  lengths  new bytes  new error  old bytes  old error
@@ -546,7 +547,7 @@ test "with --tick, the lengths are rounded, and the report has their error" with
     )
 
     write_file("in", "a: 600 300 1200\nb: 600 1700 600\nc: 590 310 1180\n")
-    expect_output(
+    expect_report(
       "in --base out --out probe --tolerance 0",
       """
         #  button  accepted  opening  repeat  lengths  new bytes  new error  old bytes  old error
@@ -566,7 +567,7 @@ test "with --tick, the lengths are rounded, and the report has their error" with
 
 test "a button that repeats is rounded, and its stray is still named" with scenarios {
   frame = " 2400 600 1200 600 600 25000"
-  expect_report(
+  expect_packed(
     "tv power:{frame.repeat(3)}\ntv power: 2400\ntv power:{frame.repeat(2)}\n",
     """
       #  button    accepted  opening  repeat  lengths  new bytes  new error  old bytes  old error
@@ -588,7 +589,7 @@ test "an update rounds the captured buttons, but not kept ones or blanks" with s
       raw_record(3, 0, [1100, 300], [0, 1, 0]),
     ]))
     write_file("in", "lamp: 2030 960 2030\nmute: 880 440 1330\n")
-    expect_output(
+    expect_report(
       "in --base old --out old --replace 1=mute --clear 2 --tick 100",
       """
         #  button   accepted  opening  repeat  lengths  new bytes  new error  old bytes  old error
@@ -606,7 +607,7 @@ test "an update rounds the captured buttons, but not kept ones or blanks" with s
     expect read_file_bytes("old") == file_of([kept, mute, blank, lamp])
 
     write_file("in", "a: 590 310 590\nb: 900 400 1300\nc: 2000 1000 2000\n")
-    expect_output(
+    expect_report(
       "in --base old --out probe --tolerance 0 --tick 1",
       """
         #  button   accepted  opening  repeat  lengths  new bytes  new error  old bytes  old error
@@ -628,7 +629,7 @@ test "an update rounds the captured buttons, but not kept ones or blanks" with s
 }
 
 test "the longest length is rounded down, since the format can't hold more" with scenarios {
-  expect_report(
+  expect_packed(
     "long: 800 16777215 800\n",
     """
       #  button  accepted  opening  repeat  lengths  new bytes  new error  old bytes  old error
@@ -641,7 +642,7 @@ test "the longest length is rounded down, since the format can't hold more" with
 }
 
 test "the largest step is allowed" with scenarios {
-  expect_report(
+  expect_packed(
     "slow: 9200 4100 20499\n",
     """
       #  button  accepted  opening  repeat  lengths  new bytes  new error  old bytes  old error
@@ -685,7 +686,7 @@ test "a tap sends the command that every capture has, if the hold's round is lon
   tap: List<Micros> = [400, 6100, 400, 1700, 400, 2800, 400]
   var hold = press([400, 6100], tap[2..] + [6100], 4)
   hold[7] = 5990
-  expect_report(captures_text("guide", [tap, tap, hold]), """
+  expect_packed(captures_text("guide", [tap, tap, hold]), """
     #  button  accepted  opening  repeat  lengths  new bytes  new error  old bytes          old error
     0  guide     3 of 3        8      12        4         27       1.6%         27  wrong pulse count
 
@@ -698,7 +699,7 @@ const frame_b: List<Micros> = [2400, 600, 1200, 600, 600, 25_000]
 
 test "a tap sends a second frame that most captures have" with scenarios {
   hold = press([4800] + frame_a[1..], frame_b + frame_a, 3)
-  expect_report(captures_text("input", [5, 11, 35].map(size => copy hold[..size])), """
+  expect_packed(captures_text("input", [5, 11, 35].map(size => copy hold[..size])), """
     #  button  accepted  opening  repeat  lengths  new bytes  new error  old bytes          old error
     0  input     2 of 3       12      12        5         32       0.0%         38  wrong pulse count
 
@@ -712,7 +713,7 @@ const olufsen_tv: List<Micros> = [200, 3000, 200, 6000, 200, 9200, 200, 12_300, 
 test "the end of a command isn't taken for a repeat" with scenarios {
   radio: List<Micros> = [200, 3000, 200, 9200, 200, 3000, 200, 6000, 200, 9200]
     + [200, 3000, 200, 6000, 200, 12_300, 200]
-  expect_report(
+  expect_packed(
     captures_text("tv", List.filled(3, olufsen_tv)) + captures_text("radio", List.filled(3, radio)),
     """
       #  button  accepted  opening  repeat  lengths  new bytes  new error  old bytes  old error
@@ -732,7 +733,7 @@ fn with_pauses(message: [Micros], times: Int) -> List<Micros> {
 const play_message = press(frame_b, frame_a, 2)
 
 test "a hold of the whole message sets the repeat, though the taps have their own" with scenarios {
-  expect_report(
+  expect_packed(
     captures_text("play", [1, 1, 3].map(times => with_pauses(play_message, times)))
       + captures_text("tv", [1, 1, 3].map(times => with_pauses(olufsen_tv, times))),
     """
@@ -748,7 +749,7 @@ test "a hold of the whole message sets the repeat, though the taps have their ow
 test "a slip and a double press are strays, but a \"still held\" isn't" with scenarios {
   up = press([], frame_a, 3)
   down = press([], [2400, 600, 1200, 600, 1200, 25_000], 2)
-  expect_report(
+  expect_packed(
     captures_text("up", [up, up, press(up + [25_000], frame_b, 3)])
       + captures_text("play", [1, 1, 2].map(times => with_pauses(play_message, times)))
       + captures_text("down", [down, down, press(down + [25_000], [9000, 4500, 600, 96_000], 3)]),
@@ -766,7 +767,7 @@ test "a slip and a double press are strays, but a \"still held\" isn't" with sce
 }
 
 test "a length that no multiple suits is split, and a multiple is stored once" with scenarios {
-  expect_report(
+  expect_packed(
     "a: 420 460 500 545 590\nb: 500 560 500\n",
     """
       #  button  accepted  opening  repeat  lengths  new bytes  new error  old bytes  old error
@@ -817,7 +818,7 @@ test "of any other option that's repeated, the last counts" with scenarios {
 }
 
 test "the report's numbers have no commas" with scenarios {
-  expect_report("long:" + " 500".repeat(2001), """
+  expect_packed("long:" + " 500".repeat(2001), """
     #  button  accepted  opening  repeat  lengths  new bytes  new error  old bytes  old error
     0  long      1 of 1     2001       0        1       1009       0.0%       1009       0.0%
 
@@ -826,7 +827,7 @@ test "the report's numbers have no commas" with scenarios {
 }
 
 test "a name may have a colon, and a last off doesn't count" with scenarios {
-  expect_report(
+  expect_packed(
     "16:9: +900 -300 +900 -40000\n16:9: +900 -300 +900 -300 +900\n16:9: 940 320 940\n",
     """
       #  button  accepted  opening  repeat  lengths  new bytes  new error  old bytes  old error
@@ -849,7 +850,7 @@ test "two captures that disagree write no file" with scenarios {
 
 test "a tap gets a round that only its bands tell from the opening" with scenarios {
   hold = press([167, 444, 167, 444, 167, 30_000], [167, 778, 167, 611, 167, 30_000], 3)
-  expect_report(captures_text("ok", [hold]), """
+  expect_packed(captures_text("ok", [hold]), """
     #  button  accepted  opening  repeat  lengths  new bytes  new error  old bytes  old error
     0  ok        1 of 1       12       6        5         29       0.0%         26       0.0%
 
@@ -859,7 +860,7 @@ test "a tap gets a round that only its bands tell from the opening" with scenari
 
 test "a tap gets a round that only rounding tells from the opening" with scenarios {
   hold = press([9000, 4500] + frame_with(1000, 600), frame_with(1450, 600), 3)
-  expect_report(
+  expect_packed(
     captures_text("fan", [hold, hold, copy hold[..7]]),
     """
       #  button  accepted  opening  repeat  lengths  new bytes  new error  old bytes  old error
@@ -877,7 +878,7 @@ test "a button shares lengths if rounding its bands would cut its tap short" wit
     press(frame_with(4000, 1000) + frame_with(5800, 1000), frame_with(5800, 1450), 3),
     press(frame_with(3000, 1000) + frame_with(4450, 1000), frame_with(4450, 1450), 1),
   ]
-  expect_report(
+  expect_packed(
     captures_text("fan", presses),
     """
       #  button  accepted  opening  repeat  lengths  new bytes  new error  old bytes    old error
@@ -891,7 +892,7 @@ test "a button shares lengths if rounding its bands would cut its tap short" wit
 }
 
 test "a button's shared lengths are rounded too, if the file won't fit" with scenarios {
-  expect_report(
+  expect_packed(
     "dim: 850 1000 1100 1200 1320 1450 1800\n",
     """
       #  button  accepted  opening  repeat  lengths  new bytes  new error  old bytes  old error
@@ -905,7 +906,7 @@ test "a button's shared lengths are rounded too, if the file won't fit" with sce
 }
 
 test "a button that would be split into 17 multiples is grouped afresh" with scenarios {
-  expect_report(
+  expect_packed(
     "rich: 5005 5095 5405 5495 5805 5895 6205 6295 6605 6695 7005 7095 7405 7495 7805 7895 5150\n",
     """
       #  button  accepted  opening  repeat  lengths  new bytes  new error  old bytes         old error
