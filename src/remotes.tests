@@ -63,6 +63,9 @@ pub fn olufsen(command: u8) -> List<Micros> {
   pulses + [200, 12_300, 200]
 }
 
+// Two lines of captures in RC-MM's timings. At 20%, its offs of 444 and 611 us can share a length.
+pub const rc_mm_buttons = "a: 167 444 167 611 167 778 167\nb: 167 611 167 444 167 778 167\n"
+
 // A frame of a made-up remote, which its header tells apart from other frames.
 pub fn random_frame(header: Micros, edit rng: random.Rng) -> List<Micros> {
   var frame: List<Micros> = [header, 500]
