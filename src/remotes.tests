@@ -93,6 +93,13 @@ pub fn nec(command: u8, rounds: Int) -> List<Micros> {
   press(nec_frame(command), nec_repeat, rounds)
 }
 
+// An NEC button with gaps that are a little longer than those above.
+pub fn volume_frame() -> List<Micros> { nec_frame(2)[..67] + [40_020] }
+
+pub fn volume_hold(rounds: Int) -> List<Micros> {
+  press(volume_frame(), [9000, 2250, 560, 96_190], rounds)
+}
+
 pub fn sony(command: u8, rounds: Int) -> List<Micros> { press([], sony_frame(command), rounds) }
 
 // Moves each pulse by up to a tenth.
