@@ -1,10 +1,8 @@
-// These tests run the real main on a simulated machine.
+// These tests run the real main on a simulated machine. Those of taps, bands, --tick and --base are
+// in the main_*.tests files, which use the helpers here.
 import server/scenarios {
   CommandResult, check_all_or_nothing, check_concurrent, read_file, read_file_bytes, run_command,
   write_file,
-}
-import ./remotes {
-  at_speed, captures_text, frame_with, nec_frame, press, rc_mm_buttons, volume_hold,
 }
 
 const two_buttons = """
@@ -66,6 +64,15 @@ test "the report shows where the old packer falls short" with scenarios {
   })
 }
 
+test "the report's numbers have no commas" with scenarios {
+  expect_packed("long:" + " 500".repeat(2001), """
+    #  button  accepted  opening  repeat  lengths  new bytes  new error  old bytes  old error
+    0  long      1 of 1     2001       0        1       1009       0.0%       1009       0.0%
+
+    Wrote 1 button in 1010 of 1024 bytes. The old packer needs 1010 bytes for 1.
+    """)
+}
+
 test "buttons that the tolerance can't tell apart get a warning" with scenarios {
   with_tool(() => {
     write_file("in", "up: 500 500 800\nmute: 500 500 2000\ndown: 500 500 1000\n")
@@ -77,71 +84,6 @@ test "buttons that the tolerance can't tell apart get a warning" with scenarios 
     write_file("in", "twice:{frame.repeat(2)}\nthrice:{frame.repeat(3)}\n")
     expect run_command("in -o out").stdout.contains("Warning: thrice can't be told from twice")
   })
-}
-
-test "a majority is found, whichever line comes first" with scenarios {
-  with_tool(() => {
-    lines = [
-      "a: 700 700 500\n", "a: 700 700 700\n", "a: 500 400 500\n", "a: 500 500 400\n",
-      "a: 700 500 400\n", "a: 700 700 500\n",
-    ]
-    for first in 0..lines.size {
-      write_file("in", (lines[first..] + lines[..first]).join(""))
-      expect run_command("in -o out").stdout.contains(" 4 of 6 ")
-      expect read_file_bytes("out") == pack(lines.join(""), 20, 1024).file
-    }
-  })
-}
-
-test "the file may fill the memory, but not exceed it" with scenarios {
-  with_tool(() => {
-    expect_refusal("in -o out --memory 40", 1, "the file needs 41 bytes, and the memory has 40")
-    expect run_command("in -o out --memory 41").exit_code == 0
-  })
-}
-
-test "captures that can't be packed leave the earlier file alone" with scenarios {
-  with_tool(() => {
-    write_file("in", "# nothing yet\n")
-    expect_refusal("in -o out", 1, "there are no captures")
-    write_file("in", "a: 5\nb 5\n")
-    expect_refusal("in -o out", 1, "line 2: expected a button's name and a colon")
-    write_file("in", List.filled_by(256, number => "b{number}: 5\n").join(""))
-    expect_refusal("in -o out -m 9999", 1, "there are 256 buttons, and a file holds 255")
-    write_file("in", "a:" + " 5".repeat(65_537))
-    expect_refusal("in -o out", 1, "a: it needs 65537 pulses, and a button holds 65535")
-  })
-}
-
-test "every button that's refused is named" with scenarios {
-  with_tool(() => {
-    write_file("in", "a: 500\na: 501\nb: 5\nc: 1 2 3 4 5 6 7 8 9 10 11 12 13 14 15 16 17\n")
-    expect_refusal(
-      "in -o out -t 0",
-      1,
-      "a: no more than 1 of 2 captures agree; add more, or raise --tolerance\n"
-        + "irpack: c: it needs 17 lengths, and a button holds 16; raise --tolerance",
-    )
-  })
-}
-
-test "wrong files and options" with scenarios {
-  with_tool(() => {
-    expect_refusal("missing -o out", 2, "\"missing\": no such file or folder")
-    expect_refusal("out -o ./out", 2, "--out is the captures file")
-    expect_refusal("in -o nowhere/out", 3, "\"nowhere/out\": no such file or folder")
-    for arguments in ["in", "in -o out -t 100", "in -o out -t -1", "in -o out -m -1"] {
-      expect run_command(arguments).exit_code == 2
-    }
-  })
-}
-
-test "whatever fails, the button file is the old one or the new one" with scenarios {
-  with_tool(() => check_all_or_nothing("in -o out"))
-}
-
-test "two runs at once leave the file of one of them" with scenarios {
-  with_tool(() => check_concurrent("in -o out", "in -o out -t 60"))
 }
 
 test "a keypad's # is a button" with scenarios {
@@ -158,96 +100,6 @@ test "a keypad's # is a button" with scenarios {
   )
 }
 
-test "lengths that a remote keeps apart stay apart" with scenarios {
-  expect_packed(captures_text("volume", [volume_hold(3)]) + rc_mm_buttons, """
-    #  button  accepted  opening  repeat  lengths  new bytes  new error  old bytes  old error
-    0  volume    1 of 1       68       4        7         62       0.0%         62       0.0%
-    1  a         1 of 1        7       0        4         21       0.0%         21       0.0%
-    2  b         1 of 1        7       0        4         21       0.0%         21       0.0%
-
-    Wrote 3 buttons in 105 of 1024 bytes. The old packer needs 105 bytes for 3.
-    """)
-}
-
-test "a band begins at a length that's more than a tenth above the one before" with scenarios {
-  expect_packed(
-    "near: 1000 1100 1000\napart: 2000 2201 2000\n",
-    """
-      #  button  accepted  opening  repeat  lengths  new bytes  new error  old bytes  old error
-      0  near      1 of 1        3       0        1         10       6.1%         10       9.1%
-      1  apart     1 of 1        3       0        2         13       0.0%         10       9.2%
-
-      Wrote 2 buttons in 24 of 1024 bytes. The old packer needs 21 bytes for 2.
-      """,
-  )
-}
-
-const ladder = "300 345 397 456 525 603 694 798 918 1055 1214 1396 1605 1846 2123 2441 2807"
-
-test "a button with more than 16 bands shares lengths, with a warning" with scenarios {
-  expect_packed(
-    "ladder: {ladder}\n",
-    """
-      #  button  accepted  opening  repeat  lengths  new bytes  new error  old bytes  old error
-      0  ladder    1 of 1       17       0        6         32      15.9%         41      13.1%
-
-      Warning: ladder shares lengths to save room.
-      Wrote 1 button in 33 of 1024 bytes. The old packer needs 42 bytes for 1.
-      """,
-  )
-}
-
-test "buttons share lengths, last first, until the file fits" with scenarios {
-  expect_packed(
-    rc_mm_buttons + "c: 900 300 900\n",
-    """
-      #  button  accepted  opening  repeat  lengths  new bytes  new error  old bytes  old error
-      0  a         1 of 1        7       0        4         21       0.0%         21       0.0%
-      1  b         1 of 1        7       0        3         18      19.0%         21       0.0%
-      2  c         1 of 1        3       0        2         13       0.0%         13       0.0%
-
-      Warning: b shares lengths to save room.
-      Warning: b can't be told from a at this tolerance.
-      Wrote 3 buttons in 53 of 55 bytes. The old packer needs 56 bytes for 3.
-      """,
-    "--memory 55",
-  )
-}
-
-test "warnings of shared lengths come in order, between the strays and the rest" with scenarios {
-  with_tool(() => {
-    write_file("in", rc_mm_buttons + "ladder: {ladder}\nz: 5\nz: 5\nz: 50\n")
-    expect run_command("in -o out -m 78").stdout.lines()[6..] == [
-      "Rejected line 6 (z): pulse 1 is 50 us, and not about 5.",
-      "Warning: a shares lengths to save room.",
-      "Warning: b shares lengths to save room.",
-      "Warning: ladder shares lengths to save room.",
-      "Warning: b can't be told from a at this tolerance.",
-      "Wrote 4 buttons in 78 of 78 bytes. The old packer needs 93 bytes for 4.",
-    ]
-
-    write_file("out", "earlier")
-    expect_refusal("in -o out -m 77", 1, "the file needs 78 bytes, and the memory has 77")
-  })
-}
-
-test "of any other option that's repeated, the last counts" with scenarios {
-  with_tool(() => {
-    expect run_command("in -o first -t 0 -m 1 --tick 1000 -o out -t 20 -m 99 --tick 1").exit_code
-      == 0
-    expect read_file_bytes("out") == pack(two_buttons, 20, 99).file and read_file("first") is none
-  })
-}
-
-test "the report's numbers have no commas" with scenarios {
-  expect_packed("long:" + " 500".repeat(2001), """
-    #  button  accepted  opening  repeat  lengths  new bytes  new error  old bytes  old error
-    0  long      1 of 1     2001       0        1       1009       0.0%       1009       0.0%
-
-    Wrote 1 button in 1010 of 1024 bytes. The old packer needs 1010 bytes for 1.
-    """)
-}
-
 test "a name may have a colon, and a last off doesn't count" with scenarios {
   expect_packed(
     "16:9: +900 -300 +900 -40000\n16:9: +900 -300 +900 -300 +900\n16:9: 940 320 940\n",
@@ -261,6 +113,20 @@ test "a name may have a colon, and a last off doesn't count" with scenarios {
   )
 }
 
+test "a majority is found, whichever line comes first" with scenarios {
+  with_tool(() => {
+    lines = [
+      "a: 700 700 500\n", "a: 700 700 700\n", "a: 500 400 500\n", "a: 500 500 400\n",
+      "a: 700 500 400\n", "a: 700 700 500\n",
+    ]
+    for first in 0..lines.size {
+      write_file("in", (lines[first..] + lines[..first]).join(""))
+      expect run_command("in -o out").stdout.contains(" 4 of 6 ")
+      expect read_file_bytes("out") == pack(lines.join(""), 20, 1024).file
+    }
+  })
+}
+
 test "two captures that disagree write no file" with scenarios {
   with_tool(() => {
     write_file("in", "power: 900 300 900\npower: 900 900 300\n")
@@ -268,4 +134,63 @@ test "two captures that disagree write no file" with scenarios {
     expect_refusal("in -o new", 1, "power: no more than 1 of 2 captures agree; {advice}")
     expect read_file("new") is none
   })
+}
+
+test "every button that's refused is named" with scenarios {
+  with_tool(() => {
+    write_file("in", "a: 500\na: 501\nb: 5\nc: 1 2 3 4 5 6 7 8 9 10 11 12 13 14 15 16 17\n")
+    expect_refusal(
+      "in -o out -t 0",
+      1,
+      "a: no more than 1 of 2 captures agree; add more, or raise --tolerance\n"
+        + "irpack: c: it needs 17 lengths, and a button holds 16; raise --tolerance",
+    )
+  })
+}
+
+test "captures that can't be packed leave the earlier file alone" with scenarios {
+  with_tool(() => {
+    write_file("in", "# nothing yet\n")
+    expect_refusal("in -o out", 1, "there are no captures")
+    write_file("in", "a: 5\nb 5\n")
+    expect_refusal("in -o out", 1, "line 2: expected a button's name and a colon")
+    write_file("in", List.filled_by(256, number => "b{number}: 5\n").join(""))
+    expect_refusal("in -o out -m 9999", 1, "there are 256 buttons, and a file holds 255")
+    write_file("in", "a:" + " 5".repeat(65_537))
+    expect_refusal("in -o out", 1, "a: it needs 65537 pulses, and a button holds 65535")
+  })
+}
+
+test "the file may fill the memory, but not exceed it" with scenarios {
+  with_tool(() => {
+    expect_refusal("in -o out --memory 40", 1, "the file needs 41 bytes, and the memory has 40")
+    expect run_command("in -o out --memory 41").exit_code == 0
+  })
+}
+
+test "wrong files and options" with scenarios {
+  with_tool(() => {
+    expect_refusal("missing -o out", 2, "\"missing\": no such file or folder")
+    expect_refusal("out -o ./out", 2, "--out is the captures file")
+    expect_refusal("in -o nowhere/out", 3, "\"nowhere/out\": no such file or folder")
+    for arguments in ["in", "in -o out -t 100", "in -o out -t -1", "in -o out -m -1"] {
+      expect run_command(arguments).exit_code == 2
+    }
+  })
+}
+
+test "of any other option that's repeated, the last counts" with scenarios {
+  with_tool(() => {
+    expect run_command("in -o first -t 0 -m 1 --tick 1000 -o out -t 20 -m 99 --tick 1").exit_code
+      == 0
+    expect read_file_bytes("out") == pack(two_buttons, 20, 99).file and read_file("first") is none
+  })
+}
+
+test "whatever fails, the button file is the old one or the new one" with scenarios {
+  with_tool(() => check_all_or_nothing("in -o out"))
+}
+
+test "two runs at once leave the file of one of them" with scenarios {
+  with_tool(() => check_concurrent("in -o out", "in -o out -t 60"))
 }
