@@ -1,8 +1,8 @@
 import random
 import ./pulses { Micros }
 import ./remotes {
-  at_speed, dish, frame_with, jvc_frame, nec, nec_frame, noisy, numbered, press, random_frame, sony,
-  sony_frame,
+  Sample, at_speed, dish, frame_with, jvc_frame, nec, nec_frame, noisy, numbered, press,
+  random_frame, sampled, sony, sony_frame,
 }
 import ./shapes { Shape }
 
@@ -62,23 +62,12 @@ test "an opening that has the command gets no round added, even if every capture
   expect learn(numbered([jvc]), 20).code.shape == Shape { opening: 36, repeat: 34 }
 }
 
-// With so few lengths, captures often agree or repeat by chance.
-table Sample | micros: Micros {
-  short      | 500
-  middle     | 700
-  long       | 1000
-  gap        | 20_000
-  long_gap   | 28_000
-}
-
 test "a capture that's in the majority is never refused" (
   pairs: List<(Sample, Sample)>,
   other: Capture,
   tolerance: Tolerance,
 ) {
-  var pulses = List<Micros>()
-  for (on, off) in pairs { pulses.extend([on.micros, off.micros]) }
-  pulses.push(500)
+  pulses = sampled(pairs)
 
   // The other capture may be accepted too, and bring too many lengths with it.
   button = learn(numbered([other.pulses, pulses, pulses]), tolerance) catch :too_many_lengths(_) {
@@ -207,23 +196,24 @@ test "holds of one remote are never refused, however its first round differs" (s
 }
 
 // A hold whose very first flash is a little different from that of the later rounds.
-fn flashes(first: Micros, later: Micros, rounds: Int) -> List<Micros> {
+fn uneven_hold(first: Micros, later: Micros, rounds: Int) -> List<Micros> {
   press([first, 500, 500, 500, 500, 30_000], [later, 500, 500, 500, 500, 30_000], rounds - 1)
 }
 
 test "a longer opening is tried even if no capture has its repeat's last gap" {
-  button = learn(numbered([flashes(1000, 1400, 2), flashes(900, 1300, 2)]), 20)
+  button = learn(numbered([uneven_hold(1000, 1400, 2), uneven_hold(900, 1300, 2)]), 20)
   expect button.code.shape == Shape { opening: 6, repeat: 6 } and button.strays.is_empty()
   expect button.code.pulse(11) == 30_000
 }
 
 test "a round still joins a longer opening that turns out not to end with it" {
-  button = learn(numbered([flashes(1000, 1450, 2), flashes(700, 1450, 2) + [30_000, 1450]]), 20)
+  button =
+    learn(numbered([uneven_hold(1000, 1450, 2), uneven_hold(700, 1450, 2) + [30_000, 1450]]), 20)
   expect button.code.shape == Shape { opening: 12, repeat: 6 } and button.strays.is_empty()
 }
 
 test "a longer opening isn't tried for a button that has a majority" {
-  presses = [flashes(1000, 1400, 3), flashes(1000, 1400, 3), flashes(900, 1300, 3)]
+  presses = [uneven_hold(1000, 1400, 3), uneven_hold(1000, 1400, 3), uneven_hold(900, 1300, 3)]
   button = learn(numbered(presses), 20)
   expect button.code.shape == Shape { opening: 0, repeat: 6 } and button.accepted.size == 2
 }
@@ -291,7 +281,8 @@ test "a hold never sends frames that most captures lack, but for a \"still held\
   slips = List.filled(1 + rng.below(good.size - 1), press(message + [30_000], other, 9))
   button = learn(shuffled(good + slips, edit rng), 20)
 
-  // As ever, a majority keeps its repeat if its own hold fits the larger shape too.
+  // A "still held" isn't a slip, so it sets the repeat. The exception is if a good hold fits both
+  // shapes, since the larger one may then only be more rounds with a glitch in them.
   fits_both = good[0] != message and frame.size == other.size
   if other.size == 4 and not fits_both {
     expect button.code.shape == Shape { opening: message.size + 1, repeat: 4 }
@@ -324,7 +315,7 @@ test "a capture that goes on to repeat one of the taps' frames isn't a slip" {
 }
 
 test "a slip is a stray beside captures that only agree with a longer opening" {
-  taps = [flashes(1000, 1400, 3), flashes(900, 1300, 3)]
+  taps = [uneven_hold(1000, 1400, 3), uneven_hold(900, 1300, 3)]
   button = learn(numbered(taps + [press(taps[0] + [30_000], sony_frame(6), 3)]), 20)
   expect button.code.shape == Shape { opening: 6, repeat: 6 }
   expect button.strays.map(stray => stray.capture.line) == [3]
@@ -338,13 +329,14 @@ fn apart(presses: [List<Micros>], tolerance: Tolerance = 20) -> Button? {
 fn after_lead_in(pulses: [Micros]) -> List<Micros> { [9000, 30_000] + pulses }
 
 test "a round that has joined the opening has averages of its own" {
-  button = apart([after_lead_in(flashes(1000, 1300, each(2, 3)))]) else panic("it has five bands")
+  button =
+    apart([after_lead_in(uneven_hold(1000, 1300, each(2, 3)))]) else panic("it has five bands")
   expect button.code.shape == Shape { opening: 8, repeat: 6 }
   expect [2, 8, 13].map(at => button.code.pulse(at) else 0) == [1000, 1300, 30_000]
 }
 
 test "a capture that only the bands' lengths replay is accepted, and counts in their averages" {
-  presses = [1000, 1000, 850].map(first => after_lead_in(flashes(first, 1300, 3)))
+  presses = [1000, 1000, 850].map(first => after_lead_in(uneven_hold(first, 1300, 3)))
   expect learn(numbered(presses), 20).accepted.size == 2
   button = apart(presses) else panic("it has five bands")
   expect button.accepted.size == 3 and button.code.pulse(2) == 950
@@ -364,7 +356,7 @@ test "a button does without its bands if they'd make its tap unlike its repeat" 
 }
 
 test "a cut-off capture changes nothing for holds that only agree with a longer opening" {
-  holds = [after_lead_in(flashes(1000, 1400, 3)), after_lead_in(flashes(900, 1300, 3))]
+  holds = [after_lead_in(uneven_hold(1000, 1400, 3)), after_lead_in(uneven_hold(900, 1300, 3))]
   code = learn(numbered(holds), 20).code
   expect code.shape == Shape { opening: 8, repeat: 6 }
 
@@ -398,7 +390,7 @@ test "rounding splits a length, and keeps every capture" {
 }
 
 test "a stray that only the rounded lengths replay is accepted" {
-  presses = [1000, 1000, 790].map(first => after_lead_in(flashes(first, 1300, 3)))
+  presses = [1000, 1000, 790].map(first => after_lead_in(uneven_hold(first, 1300, 3)))
   expect apart(presses)?.accepted.size == 2
   button = rounded_apart(presses, 235)
   expect button.accepted.size == 3 and button.code.pulse(2) == 940

@@ -2,9 +2,8 @@ import sim
 import tasks
 import ./numbering { Update }
 import ./packing { pack }
-import ./pulses { Micros }
 import ./records { file_of, raw_record }
-import ./remotes { captures_text, nec, noisy, numbered, sony }
+import ./remotes { Sample, captures_text, nec, noisy, numbered, sampled, sony }
 
 fn compare_text(text: Str, tolerance: Tolerance) -> Comparison {
   compare(pack(text, tolerance, 1024))
@@ -61,23 +60,12 @@ test "noisy remotes replay within the tolerance" (command: u8, seed: u64) {
   expect compare_text(text, 11).rows.map(row => row.new.is_faithful(11)) == [true, true]
 }
 
-// With so few lengths, captures often agree or repeat by chance.
-table Sample | micros: Micros {
-  short      | 500
-  middle     | 700
-  long       | 1000
-  gap        | 20_000
-  long_gap   | 28_000
-}
-
 test "any opening and repeat replay within the tolerance" (
   opening: List<(Sample, Sample)>,
   repeat: List<(Sample, Sample)>,
   tolerance: Tolerance,
 ) {
-  var pulses = List<Micros>()
-  for (on, off) in opening + repeat + repeat + repeat { pulses.extend([on.micros, off.micros]) }
-  pulses.push(500)
+  pulses = sampled(opening + repeat + repeat + repeat)
   packing = pack(captures_text("a", [pulses]), tolerance, 1 << 20)
   expect compare(packing).rows[0].new.is_faithful(tolerance)
 }

@@ -296,29 +296,29 @@ test "an update gives the base's records, with just the changes that were asked 
 }
 
 // The lengths and the warning of a file's only button.
-fn rounded(pulses: Str, tick: Tick, memory: Size = 1024) -> (List<Micros>, Bool) {
+fn lengths_and_warning(pulses: Str, tick: Tick, memory: Size = 1024) -> (List<Micros>, Bool) {
   named = pack("a: {pulses}", 20, memory, tick: tick).captured()[0]
   (named.button.code.lengths, named.shares_lengths)
 }
 
 test "bands that are rounded to one length get a warning, and it's stored once" {
-  expect rounded("560 640 560", 50) == ([550, 650], false)
-  expect rounded("560 640 560", 100) == ([600], true)
+  expect lengths_and_warning("560 640 560", 50) == ([550, 650], false)
+  expect lengths_and_warning("560 640 560", 100) == ([600], true)
 }
 
 test "a button keeps its bands if its shared length would be split into as many" {
-  expect rounded("444 611 444", 1, memory: 13) == ([500], true)
-  expect rounded("444 611 444", 200) == ([400, 600], false)
-  expect rounded("444 611 444", 200, memory: 13) fails :no_room(:too_many_bytes(14))
+  expect lengths_and_warning("444 611 444", 1, memory: 13) == ([500], true)
+  expect lengths_and_warning("444 611 444", 200) == ([400, 600], false)
+  expect lengths_and_warning("444 611 444", 200, memory: 13) fails :no_room(:too_many_bytes(14))
 }
 
 test "a band that no one multiple suits is split, with no warning unless that merges bands" {
   // The middle five are one band, whose length has to be from 1,160 to 1,200 us.
   pulses = "850 1000 1100 1200 1320 1450 1800"
-  expect rounded(pulses, 1) == ([850, 1200, 1800], false)
-  expect rounded(pulses, 250) == ([750, 1000, 1250, 1750], false)
-  expect rounded(pulses, 500) == ([1000, 1500, 2000], true)
-  expect rounded(pulses, 250, memory: 16) == ([1000, 1500], true)
+  expect lengths_and_warning(pulses, 1) == ([850, 1200, 1800], false)
+  expect lengths_and_warning(pulses, 250) == ([750, 1000, 1250, 1750], false)
+  expect lengths_and_warning(pulses, 500) == ([1000, 1500, 2000], true)
+  expect lengths_and_warning(pulses, 250, memory: 16) == ([1000, 1500], true)
 }
 
 test "NEC's captures are packed at a step of 100, though a receiver stretches their ons" (

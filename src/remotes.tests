@@ -81,6 +81,22 @@ pub fn frame_with(first: Micros, second: Micros) -> List<Micros> {
   [first, 600, second, 600, 600, 30_000]
 }
 
+// With so few lengths, captures often agree or repeat by chance.
+pub table Sample | micros: Micros {
+  short          | 500
+  middle         | 700
+  long           | 1000
+  gap            | 20_000
+  long_gap       | 28_000
+}
+
+// Each pair is an on and an off, and a last flash follows them.
+pub fn sampled(pairs: [(Sample, Sample)]) -> List<Micros> {
+  var pulses = List<Micros>()
+  for (on, off) in pairs { pulses.extend([on.micros, off.micros]) }
+  pulses + [500]
+}
+
 // What a receiver hears, which stops at the last on.
 pub fn press(opening: [Micros], repeat: [Micros], rounds: Int) -> List<Micros> {
   var pulses = copy opening

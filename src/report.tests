@@ -80,7 +80,7 @@ test "the report gives each button's number in the file, and every stray's line"
     == expected
 }
 
-fn flashes(lengths: [Int]) -> List<u8> {
+fn file_of_flashes(lengths: [Int]) -> List<u8> {
   file_of(lengths.map(length => raw_record(1, 0, [length], [0])))
 }
 
@@ -90,7 +90,7 @@ fn warnings(text: Str, update: Update) -> List<Text> {
 
 test "warnings of a button stored twice come last, by number, and name the lowest" {
   replace: List<Replacement> = [Replacement { number: 0, name: "c" }]
-  update = Update { base: flashes([9000, 500, 510, 500, 9000]), replace, clear: [1] }
+  update = Update { base: file_of_flashes([9000, 500, 510, 500, 9000]), replace, clear: [1] }
   expect warnings("a: 500\nb: 500\nc: 9000\n", update) == [
     "Warning: b can't be told from a at this tolerance.",
     "Warning: c can't be told from button 4 at this tolerance.",
@@ -100,7 +100,7 @@ test "warnings of a button stored twice come last, by number, and name the lowes
 }
 
 test "a kept button has to replay every accepted capture, but needn't replay a stray" {
-  update = Update { base: flashes([500]) }
+  update = Update { base: file_of_flashes([500]) }
   expect warnings("a: 500\na: 700\n", update).is_empty()
   expect warnings("a: 500\na: 500\na: 9000\n", update).size == 1
 }

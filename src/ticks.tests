@@ -2,36 +2,41 @@ import ./pulses { Tolerance, is_within, max_micros }
 import ./shapes { Shape }
 
 // Rounds a length that stands for these captured pulses.
-fn rounded(length: Micros, tick: Tick, pulses: [Micros], tolerance: Tolerance = 20) -> Micros? {
+fn multiple_for(
+  length: Micros,
+  tick: Tick,
+  pulses: [Micros],
+  tolerance: Tolerance = 20,
+) -> Micros? {
   nearest_multiple(length, tick, pulses.map(pulse => Window(pulse, tolerance)))
 }
 
 test "a length goes to the nearest multiple, and up if it's halfway" {
-  expect rounded(590, 50, [590]) == 600 and rounded(310, 50, [310]) == 300
-  expect rounded(574, 50, [574]) == 550 and rounded(575, 50, [575]) == 600
-  expect rounded(577, 25, [577]) == 575 and rounded(588, 25, [588]) == 600
-  expect rounded(600, 50, [600], 0) == 600
+  expect multiple_for(590, 50, [590]) == 600 and multiple_for(310, 50, [310]) == 300
+  expect multiple_for(574, 50, [574]) == 550 and multiple_for(575, 50, [575]) == 600
+  expect multiple_for(577, 25, [577]) == 575 and multiple_for(588, 25, [588]) == 600
+  expect multiple_for(600, 50, [600], 0) == 600
 }
 
 test "a step of 1 changes nothing" (length: Micros, tolerance: Tolerance) {
-  expect rounded(length, 1, [length], tolerance) == length
+  expect multiple_for(length, 1, [length], tolerance) == length
 }
 
 test "a multiple that the format can't hold gives way to the one below" {
-  expect rounded(max_micros, 16, [max_micros]) == 16_777_200
-  expect rounded(max_micros, 16, [max_micros], 0) is none
+  expect multiple_for(max_micros, 16, [max_micros]) == 16_777_200
+  expect multiple_for(max_micros, 16, [max_micros], 0) is none
 }
 
 test "a length never becomes 0" {
-  expect rounded(20, 50, [20], 99) is none
-  expect rounded(20, 50, [11, 29], 99) is none
-  expect rounded(24, 50, [26], 99) == 50
+  expect multiple_for(20, 50, [20], 99) is none
+  expect multiple_for(20, 50, [11, 29], 99) is none
+  expect multiple_for(24, 50, [26], 99) == 50
 }
 
 test "the tolerance outranks the nearest multiple" {
-  expect rounded(560, 100, [490, 600]) == 500
-  expect rounded(540, 100, [510, 630]) == 600
-  expect rounded(550, 100, [490, 630]) is none
+  expect multiple_for(560, 100, [490, 600]) == 500
+  expect multiple_for(540, 100, [510, 630]) == 600
+  expect multiple_for(550, 100, [490, 630]) is none
 }
 
 test "it's the best of all the multiples that are within the tolerance" (
@@ -46,7 +51,7 @@ test "it's the best of all the multiples that are within the tolerance" (
   allowed = List<Micros>
     .filled_by(2000 / tick, at => (at + 1) * tick)
     .filter(multiple => pulses.all(pulse => is_within(multiple, pulse, tolerance)))
-  expect rounded(length, tick, pulses, tolerance)
+  expect multiple_for(length, tick, pulses, tolerance)
     == allowed.min_by(multiple => ((multiple - length).abs(), -multiple))
 }
 
