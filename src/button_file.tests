@@ -10,14 +10,14 @@ const once = Code {
   references: [0, 1, 0],
 }
 
-const held = Code {
+const repeating = Code {
   shape: Shape { opening: 2, repeat: 2 },
   lengths: [560, 9000, 96_000],
   references: [1, 2, 0, 2],
 }
 
 test "the file is in the documented format" {
-  expect encode([record(once), record(held)], 1024) == concat([
+  expect encode([record(once), record(repeating)], 1024) == concat([
     [2],
     [2, 0, 3, 0, 0, 0, 2, 0x30, 0, 6, 0x9a, 0x01, 0x00],
     [3, 0, 2, 0, 2, 0, 2, 0x30, 0, 0x23, 0x28, 1, 0x77, 0, 0x12, 0x02],
@@ -25,8 +25,8 @@ test "the file is in the documented format" {
 }
 
 test "a file may fill the memory, but not exceed it" {
-  expect encode([record(once), record(held)], 30).size == 30
-  expect encode([record(once), record(held)], 29) fails :too_many_bytes(30)
+  expect encode([record(once), record(repeating)], 30).size == 30
+  expect encode([record(once), record(repeating)], 29) fails :too_many_bytes(30)
 }
 
 test "a file holds 255 buttons" {
