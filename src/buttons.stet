@@ -133,6 +133,8 @@ fn judge(
   var accepted = List<Capture>(), strays = List<Stray>()
   for done, capture in captures {
     invariant accepted == captures[..done].filter(earlier => code.replays(earlier, tolerance))
+
+    // The strays are all the others so far.
     invariant strays.map(stray => stray.capture)
       == captures[..done].filter(earlier => not code.replays(earlier, tolerance))
 

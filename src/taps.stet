@@ -88,6 +88,8 @@ pub fn whole_tap_after_rounding(
 
   if not cuts_tap_short(code, captures, tolerance) { return code }
   if not may_add_a_round(code.shape, accepted, tolerance) { fail Refusal.rounding_hides_command }
+
+  // So the longer opening will still have its evidence.
   prove code.is_shown_by(captures, tolerance, :up_to_one_round)
   lengthened(code, captures, tolerance)
 }
